@@ -1,0 +1,16 @@
+# Notes
+
+## Open questions about the spec
+- **Triangles.** The spec names no shapes, and says that a cut piece is its finished size plus the seam allowance on each side. A triangle's slanted side needs its allowance too, and that is never a whole number of eighths. So it's rounded up, which gives quilters' usual rule for a 1/4 inch seam: add 7/8 for a half-square triangle, and 1 1/4 for a quarter-square triangle. Are other shapes wanted, such as hexagons?
+- **Triangles in a one-way print.** The triangles that come from one square point different ways, and a design doesn't say which way each should point. So that none has to be rotated, each gets a square of its own, which can buy more fabric than a careful cutter needs.
+- **A piece that's wider than its fabric,** such as a long border in a one-way print, is refused when the design is saved. Should it be joined from shorter pieces instead?
+- **No spare fabric is added** for shrinkage or for squaring up, since the spec gives none.
+
+## Rules that must always hold
+1. Every piece I cut is its finished size plus the seam allowance on each side, in exact eighths of an inch.
+2. A piece from my one-way print is never rotated.
+3. No strip holds pieces wider in total than my fabric's usable width.
+4. The strips hold every piece that my quilt needs.
+5. I'm never told to buy less than the total length of the strips.
+6. Nobody but me can see or change my designs.
+7. Once I've signed my lost phone out, it can't get back in without my password.
