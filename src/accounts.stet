@@ -1,16 +1,29 @@
 // Quilters' accounts, and the devices that they're signed in on.
-import json
+import error
+import json { Json }
+import server/account
 import server/auth
-import server/http { Anyone, NoLimit, Request, Response }
+import server/db
+import server/http { Anyone, NoLimit, Request, Response, SignedIn }
 import server/members
 import server/members_sql
+import server/rules
 import server/verbs { Verbs }
 
-const quilters = members_sql.Accounts {}
+// A session records its kind of device, so that a quilter can tell which one is the lost phone.
+const quilters = members_sql.Accounts { options: members.Options { record_devices: true } }
 
 pub fn add_routes(edit router: http.Router<Text>) {
+  router.write("POST /logout", log_out)
+  router.read("GET /sessions", list_sessions)
+  router.write("DELETE /sessions/:id", end_session)
+
   // These hash a password, so they get a longer time limit.
-  router.with(members.slow, group => { group.write("POST /join", join) })
+  router.with(members.slow, group => {
+    group.write("POST /join", join)
+    group.write("POST /login", log_in)
+    group.write("POST /password", change_password)
+  })
 }
 
 pub fn identify_caller(request: http.SignInRequest) -> auth.SignIn<Text> {
@@ -23,7 +36,46 @@ fn join(_: Anyone<NoLimit>, request: Request) -> Response {
   members.sign_up_and_log_in(request, login, quilters, (_, member) => welcome(201, member.name))
 }
 
+fn log_in(_: Anyone<NoLimit>, request: Request) -> Response {
+  login = members.login_in(request, "name")
+  members.log_in(request, login, quilters, (_, member) => welcome(200, member.name))
+}
+
+data PasswordChange is Json { old_password: account.Password, new_password: account.Password }
+
+// This signs out every device, for when a lost phone also remembers the password.
+fn change_password(caller: SignedIn<Text>, request: Request, change: PasswordChange) -> Response {
+  members.new_password(
+    request,
+    caller,
+    change.old_password,
+    change.new_password,
+    quilters,
+    (_, member) => welcome(200, member.name),
+  )
+}
+
 // The library adds the new session's token to this.
 fn welcome(status: u16, name: Str) -> Response {
   http.json(status, json.object().put("name", name).finish())
+}
+
+fn log_out(caller: SignedIn<Text>, request: Request) -> Response {
+  members.log_out(request, caller, quilters)
+}
+
+data Sessions is Json { sessions: List<members.SessionInfo> }
+
+fn list_sessions(caller: SignedIn<Text>, request: Request) -> Sessions {
+  Sessions { sessions: members_sql.list_sessions(request, rules.caller(caller), quilters) }
+}
+
+// The library ignores an id that it doesn't know. Here that's a 404, or a quilter who mistyped one
+// would think that their phone was signed out.
+fn end_session(caller: SignedIn<Text>, request: Request, id: Str) {
+  if not list_sessions(caller, request).sessions.any(each => each.id == id) {
+    fail error.not_found()
+  }
+
+  db.transaction(tx => members.end_session(edit tx, caller.id, id, quilters))
 }
