@@ -1,0 +1,92 @@
+// Decides which way each rectangle lies on one fabric.
+import json { Json }
+import ./measure { Eighths }
+import ./piece { Length, Name }
+import ./strips { Run, Side, Strip }
+
+// A fabric whose print runs one way is directional.
+pub data Fabric is Json { name: Name, usable_width: Length, is_directional: Bool }
+
+// `count` rectangles to cut. As it's drawn, `width` runs across the fabric.
+pub data Cut is Json { width: Side, height: Side, count: Size }
+
+pub fn Fabric.has_room_for(self, width: Eighths, height: Eighths) -> Bool {
+  width <= @usable_width or (not @is_directional and height <= @usable_width)
+}
+
+// Whether a run is of the cut that it names, at that cut's size, and says truly how it lies.
+pub spec fn is_true_to(run: Run, cuts: [Cut]) -> Bool {
+  cuts.get(run.cut) is some(cut)
+    and if run.is_rotated {
+      run.across == cut.height and run.along == cut.width
+    } else {
+      run.across == cut.width and run.along == cut.height
+    }
+}
+
+// Whether a quilter who cuts these strips from this fabric gets just these cuts.
+pub spec fn is_sound(layout: [Strip], cuts: [Cut], fabric: Fabric) -> Bool {
+  (every at, cut in cuts { strips.count_in_strips(layout, at) == cut.count })
+    and every strip in layout {
+      strips.fits(strip, fabric.usable_width) and every run in strip.runs {
+        is_true_to(run, cuts) and not (fabric.is_directional and run.is_rotated)
+      }
+    }
+}
+
+// Ways to choose which rectangles to rotate. Finding the best choice is too slow, and none of these
+// always wins, so each is tried.
+type Policy = as_drawn | long_side_across | short_side_across | best_alone
+
+// A tie goes to the layout that's as drawn.
+pub fn lay_out(cuts: [Cut], fabric: Fabric) -> List<Strip> {
+  require every cut in cuts { fabric.has_room_for(cut.width, cut.height) }
+  claim is_sound(result, cuts, fabric)
+
+  var best = lay_out_by(:as_drawn, cuts, fabric)
+  if fabric.is_directional { return best }
+  for policy in [Policy.long_side_across, :short_side_across, :best_alone] {
+    other = lay_out_by(policy, cuts, fabric)
+    if strips.total_length(other) < strips.total_length(best) { best = other }
+  }
+
+  best
+}
+
+fn lay_out_by(policy: Policy, cuts: [Cut], fabric: Fabric) -> List<Strip> {
+  claim is_sound(result, cuts, fabric)
+
+  var wanted = List<Run>()
+  for at, cut in cuts {
+    invariant every run in wanted {
+      is_true_to(run, cuts) and not (fabric.is_directional and run.is_rotated)
+    }
+
+    invariant every i: Int {
+      strips.count_in_runs(wanted, i) == if 0 <= i < at { cuts[i].count } else { 0 }
+    }
+
+    is_rotated = should_rotate(policy, cut, fabric)
+    (across, along) = if is_rotated { (cut.height, cut.width) } else { (cut.width, cut.height) }
+    wanted.push(Run { cut: at, across, along, is_rotated, count: cut.count })
+  }
+
+  strips.pack(wanted, fabric.usable_width)
+}
+
+fn should_rotate(policy: Policy, cut: Cut, fabric: Fabric) -> Bool {
+  if fabric.is_directional or cut.height > fabric.usable_width { return false }
+  if cut.width > fabric.usable_width { return true }
+  match policy {
+    :as_drawn => false
+    :long_side_across => cut.height > cut.width
+    :short_side_across => cut.height < cut.width
+    :best_alone => length_alone(cut.height, cut.width, cut.count, fabric)
+      < length_alone(cut.width, cut.height, cut.count, fabric)
+  }
+}
+
+// The length of fabric that some rectangles would take, if they shared no strip with others.
+fn length_alone(across: Side, along: Side, count: Size, fabric: Fabric) -> Eighths {
+  along * count.ceil_div(fabric.usable_width / across)
+}

@@ -1,0 +1,44 @@
+import ./measure { inch }
+
+fn fabric_of(is_directional: Bool) -> Fabric {
+  Fabric { name: "red", usable_width: inch * 40, is_directional }
+}
+
+fn cut_of(width: Int, height: Int, count: Size) -> Cut {
+  Cut { width: inch * width, height: inch * height, count }
+}
+
+fn inches_needed(cuts: [Cut], is_directional: Bool) -> Int {
+  strips.total_length(lay_out(cuts, fabric_of(is_directional))) / inch
+}
+
+test "rotating saves fabric, except in a one-way print" {
+  sashing = [cut_of(2, 20, 4)]
+  expect inches_needed(sashing, false) == 4 and inches_needed(sashing, true) == 20
+}
+
+test "one piece can be rotated while another isn't" {
+  // The first is best with its long side across, and the second with its short side.
+  expect inches_needed([cut_of(3, 40, 1), cut_of(21, 10, 4)], false) == 3 + 21
+}
+
+test "a piece isn't rotated for nothing" {
+  expect not lay_out([cut_of(4, 8, 10)], fabric_of(false))[0].runs[0].is_rotated
+}
+
+test "a border that's wider than the fabric is cut along the bolt" {
+  expect inches_needed([cut_of(90, 5, 4)], false) == 90
+  expect not fabric_of(true).has_room_for(inch * 90, inch * 5)
+  expect not fabric_of(false).has_room_for(inch * 41, inch * 41)
+}
+
+type Small = Int where 1 <= it <= 40
+
+test "a layout covers its pieces' area, and is never longer for being free to rotate" (
+  sizes: List<(Small, Small, Small)>,
+) {
+  cuts = sizes.map(((width, height, count)) => cut_of(width, height, count))
+  area = sizes.sum(((width, height, count)) => width * height * count)
+  expect area <= inches_needed(cuts, false) * 40
+  expect inches_needed(cuts, false) <= inches_needed(cuts, true)
+}
