@@ -1,0 +1,78 @@
+// A block design, and what makes one fit to save.
+import error
+import json { Json }
+import ./layout { Fabric }
+import ./measure { inch }
+import ./piece { Count, Name, Piece, SeamAllowance }
+
+type Fabrics = List<Fabric> where it.size <= 100, "must have at most 100 fabrics"
+type Pieces = List<Piece> where it.size <= 500, "must have at most 500 pieces"
+
+// `blocks` is how many times the quilt repeats the block.
+pub data Design is Json {
+  name: Name,
+  blocks: Count,
+  seam_allowance: SeamAllowance = inch / 4,
+  fabrics: Fabrics,
+  pieces: Pieces,
+}
+
+// Each holds the position of the fabric or the piece that's at fault.
+pub type Problem = repeated_fabric(Size) | unknown_fabric(Size) | too_wide(Size)
+
+pub fn Design.problem(self) -> Problem? {
+  // A design is accepted just when every piece can be cut from the one fabric that it names.
+  claim (result is none) == (@has_distinct_fabrics() and every each in @pieces { @can_cut(each) })
+
+  for at, fabric in @fabrics {
+    if @fabrics[..at].any(earlier => earlier.name == fabric.name) { return :repeated_fabric(at) }
+  }
+
+  for at, each in @pieces {
+    fabric =
+      @fabrics.first_where(fabric => fabric.name == each.fabric) else return :unknown_fabric(at)
+    size = each.cut_size(@seam_allowance)
+    if not fabric.has_room_for(size.width, size.height) { return :too_wide(at) }
+  }
+
+  none
+}
+
+spec fn Design.has_distinct_fabrics(self) -> Bool {
+  every i in 0..@fabrics.size {
+    every j in 0..i { @fabrics[j].name != @fabrics[i].name }
+  }
+}
+
+spec fn Design.can_cut(self, wanted: Piece) -> Bool {
+  size = wanted.cut_size(@seam_allowance)
+  any fabric in @fabrics {
+    fabric.name == wanted.fabric and fabric.has_room_for(size.width, size.height)
+  }
+}
+
+// Fails with a 400 that names the field at fault.
+pub fn Design.check(self) {
+  claim succeeds == (@problem() is none)
+
+  problem = @problem() else return
+  (field, refusal) = match problem {
+    :repeated_fabric(at) => (
+      "fabrics[{at}].name",
+      error.bad_request("two fabrics have this name", code: "repeated_fabric"),
+    )
+    :unknown_fabric(at) => (
+      "pieces[{at}].fabric",
+      error.bad_request("the design has no fabric of this name", code: "unknown_fabric"),
+    )
+    :too_wide(at) => (
+      "pieces[{at}].width",
+      error.bad_request(
+        "with its seam allowances, this piece is wider than its fabric",
+        code: "too_wide",
+      ),
+    )
+  }
+
+  fail error.with_field(refusal, field)
+}
