@@ -1,5 +1,6 @@
 // The tables. Every statement in the program is checked against them.
 import server/db
+import server/db_group
 import server/idempotency_sql
 import server/members_sql
 import server/session_sql
@@ -15,5 +16,42 @@ pub Migrations is db.Schema {
     idempotency_sql.create_table,
     members_sql.create_table,
     session_sql.create_table,
+    db_group.create_table,
+
+    // A length is kept as its exact text in inches, such as "2 7/8".
+    db.step(
+      "create_designs",
+      """
+        create table design (
+          quilter_id text not null references st_member,
+          id bigserial,
+          version bigint not null,
+          name text not null,
+          blocks integer not null,
+          seam_allowance text not null,
+          primary key (quilter_id, id));
+        create table fabric (
+          quilter_id text not null,
+          design_id bigint not null,
+          position integer not null,
+          name text not null,
+          usable_width text not null,
+          is_directional boolean not null,
+          primary key (quilter_id, design_id, position),
+          foreign key (quilter_id, design_id) references design);
+        create table piece (
+          quilter_id text not null,
+          design_id bigint not null,
+          position integer not null,
+          label text not null,
+          fabric text not null,
+          shape text not null,
+          width text not null,
+          height text,
+          per_block integer not null,
+          primary key (quilter_id, design_id, position),
+          foreign key (quilter_id, design_id) references design)
+        """,
+    ),
   ]
 }

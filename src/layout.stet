@@ -1,11 +1,12 @@
 // Decides which way each rectangle lies on one fabric.
 import json { Json }
+import sql { Row }
 import ./measure { Eighths }
 import ./piece { Length, Name }
 import ./strips { Run, Side, Strip }
 
 // A fabric whose print runs one way is directional.
-pub data Fabric is Json { name: Name, usable_width: Length, is_directional: Bool }
+pub data Fabric is Json, Row { name: Name, usable_width: Length, is_directional: Bool }
 
 // `count` rectangles to cut. As it's drawn, `width` runs across the fabric.
 pub data Cut is Json { width: Side, height: Side, count: Size }

@@ -1,6 +1,7 @@
 // These tests run the real server beside an empty database, on a simulated network and clock.
 import json
 import keys { FakeKeys }
+import server/access_test { Customer }
 import server/db { Schema }
 import server/scenarios { Reply, TestClient, anonymous, as_user, kill, start, wait }
 import server/test_db
@@ -84,4 +85,87 @@ test "a new password needs the old one, and shuts the phone out" {
     expect anonymous().post("/login", `{"name":"ann","password":"ann sews at dawn"}`).status()
       == 200
   })
+}
+
+// A Sawtooth Star, with a twelve-inch block. Its name is to be replaced.
+const star: Str = """
+  \{"name":"NAME","blocks":42,"seam_allowance":"1/4","fabrics":[
+  \{"name":"cream","usable_width":"40","is_directional":false},
+  \{"name":"red/white stripe","usable_width":"42 1/2","is_directional":true}],"pieces":[
+  \{"label":"center","fabric":"red/white stripe","shape":"square","width":"6","per_block":1},
+  \{"label":"point","fabric":"red/white stripe","shape":"half_square_triangle","width":"3","per_block":8},
+  \{"label":"goose","fabric":"cream","shape":"quarter_square_triangle","width":"6","per_block":4},
+  \{"label":"corner","fabric":"cream","shape":"square","width":"3","per_block":4},
+  \{"label":"sashing","fabric":"cream","shape":"rectangle","width":"2","height":"12","per_block":2}]}
+  """
+
+fn star_named(name: Str) -> Text { star.replace("\n", "").replace("NAME", name) }
+
+// Returns the new design's path.
+fn save_star(quilter: TestClient, name: Str = "Star") -> Text {
+  added = quilter.post("/designs", star_named(name))
+  expect added.status() == 201
+  "/designs/{added.int_at("id")}"
+}
+
+test "a design that's saved on the laptop is the same on the phone, after a restart" {
+  with_server(() => {
+    path = save_star(join("ann"))
+    kill()
+    start([])
+    phone = log_in_on_phone("ann")
+    expect phone.get(path).json_at("design") == star_named("Star")
+    expect phone.get("/designs").text_at("items.0.name") == "Star"
+  })
+}
+
+test "a design that can't be cut is refused, with the field at fault" {
+  with_server(() => {
+    ann = join("ann")
+    for (good, bad, field) in [
+      (`"width":"6"`, `"width":"6 1/16"`, "pieces[0].width"),
+      (`"width":"6"`, `"width":0`, "pieces[0].width"),
+      (`"width":"6"`, `"width":"42 1/8"`, "pieces[0].width"),
+      (`"fabric":"cream"`, `"fabric":"ivory"`, "pieces[2].fabric"),
+      (`"name":"red/white stripe"`, `"name":"cream"`, "fabrics[1].name"),
+      (`,"is_directional":true`, "", "fabrics[1].is_directional"),
+      (`"blocks":42`, `"blocks":0`, "blocks"),
+    ] {
+      refused = ann.post("/designs", star_named("Star").replace(good, bad))
+      expect refused.status() == 400 and refused.text_at("field") == field
+    }
+
+    expect ann.get("/designs").int_at("items.size") == 0
+  })
+}
+
+test "a retry doesn't save a design twice, even if a reply is lost" {
+  with_server(() => {
+    ann = join("ann").with_header("idempotency-key", "k")
+    _ = simulate(only: [:lost_reply], () => ann.post("/designs", star_named("Star")))
+    path = save_star(ann)
+    expect ann.get("/designs").int_at("items.size") == 1
+    expect ann.get(path).json_at("design") == star_named("Star")
+  })
+}
+
+fn set_up_quilter(name: Str) -> Customer {
+  password = "{name} sews at night"
+  change = json.object().put("old_password", password).put("new_password", password).finish()
+  laptop = as_user(name).with_login(join(name).post("/password", change))
+  phone = log_in_on_phone(name)
+  for number in 1..=2 { _ = save_star(laptop, "{name} {number}") }
+  _ = laptop.get("/designs?after={laptop.get("/designs?limit=1").text_at("next")}")
+  lost = laptop.get("/sessions").text_at("sessions.1.id")
+  Customer {
+    people: [laptop],
+    leavers: [(phone, laptop.new_request("DELETE", "/sessions/{lost}", ""))],
+  }
+}
+
+// This finds each route by itself, and fails if one quilter can see or change another's data, or if
+// a phone that's been signed out still can.
+test "each route keeps quilters apart" {
+  set_time_limit(5m)
+  access_test.run(with_server, set_up_quilter)
 }

@@ -1,5 +1,6 @@
 // A design's pieces, and what has to be cut to make them.
 import json { Json }
+import sql { Row }
 import ./measure { Eighths, inch }
 
 // These limits are far beyond any quilt's, and keep every total well inside an Int.
@@ -23,7 +24,7 @@ pub table Shape           | per_cut: Int {
 
 // Sizes are finished ones. `width` runs across the fabric, and `height` along the bolt. A
 // half-square triangle's width is that of a short side, and a quarter-square's of its long side.
-pub data Piece is Json {
+pub data Piece is Json, Row {
   label: Name,
   fabric: Name,
   shape: Shape,

@@ -1,0 +1,31 @@
+// The routes for a quilter's designs.
+import server/db { Page, Tx }
+import server/http { Created, SignedIn }
+import server/owned
+import server/verbs { Verbs }
+import ./design { Design }
+import ./saved
+
+pub fn add_routes(edit router: http.Router<Text>) {
+  router.query("GET /designs", list_designs)
+  router.query("GET /designs/:id", show_design)
+
+  // This has room for the largest design, even if every letter of its names is escaped.
+  router.with(http.Options { max_body: 2_000_000 }, group => {
+    group.change("POST /designs", add_design)
+  })
+}
+
+type Quilter = SignedIn<Text>
+
+fn list_designs(quilter: Quilter, edit tx: Tx, wanted: owned.Wanted<100>) -> Page<saved.Summary> {
+  saved.list(edit tx, quilter.owner(), wanted.page())
+}
+
+fn show_design(quilter: Quilter, edit tx: Tx, id: Int) -> saved.Versioned {
+  saved.find(edit tx, quilter.owner(), id)
+}
+
+fn add_design(quilter: Quilter, edit tx: Tx, plan: Design) -> Created<saved.Receipt> {
+  Created(saved.add(edit tx, quilter.owner(), plan))
+}

@@ -1,0 +1,122 @@
+// Saved designs. Only this module can name their tables, and each of its functions reaches only the
+// rows of the quilter that it's given. Another's design gets 404, as if it didn't exist.
+import error
+import json { Json }
+import sql { Row }
+import server/auth { Owner }
+import server/db { Page, Tx }
+import server/db_group
+import server/row
+import server/tables
+import ./design { Design }
+import ./layout { Fabric }
+import ./piece { Count, Name, Piece, SeamAllowance }
+
+const max_designs_per_quilter = 1_000
+
+type Designs {}
+
+Designs is tables.OfMember {
+  name = "design"
+  member_column = "quilter_id"
+}
+
+type Fabrics {}
+
+Fabrics is tables.OfMember {
+  name = "fabric"
+  member_column = "quilter_id"
+}
+
+type Pieces {}
+
+Pieces is tables.OfMember {
+  name = "piece"
+  member_column = "quilter_id"
+}
+
+data Heading is Row { version: Int, name: Name, blocks: Count, seam_allowance: SeamAllowance }
+
+// One design's rows, which are locked and saved together. A Map's keys are positions in the design.
+data Group {
+  heading: Heading? = none,
+  fabrics: Map<Int, Fabric> = Map(),
+  pieces: Map<Int, Piece> = Map(),
+}
+
+fn Group.tables(edit self, edit group_tables: db_group.Tables) {
+  group_tables.row("design (quilter_id, id)", edit @heading)
+  group_tables.rows("fabric (quilter_id, design_id, position)", edit @fabrics)
+  group_tables.rows("piece (quilter_id, design_id, position)", edit @pieces)
+}
+
+fn Group.of(plan: Design, version: Int) -> Group {
+  Group {
+    heading: Heading {
+      version,
+      name: plan.name,
+      blocks: plan.blocks,
+      seam_allowance: plan.seam_allowance,
+    },
+    fabrics: by_position(plan.fabrics),
+    pieces: by_position(plan.pieces),
+  }
+}
+
+fn by_position<T: Copy + Owned>(items: [T]) -> Map<Int, T> {
+  var rows = Map<Int, T>()
+  for at, item in items { rows[at] = item }
+  rows
+}
+
+fn Heading.to_design(self, fabrics: [Fabric], pieces: [Piece]) -> Design {
+  Design { name: @name, blocks: @blocks, seam_allowance: @seam_allowance, fabrics, pieces }
+}
+
+fn Group.is_valid(self) -> Bool {
+  heading = @heading else return @fabrics.is_empty() and @pieces.is_empty()
+  heading.to_design(@fabrics.values(), @pieces.values()).problem() is none
+}
+
+fn update(edit tx: Tx, quilter: Owner, id: Int, change: pure fn(edit Group) fails error.Error) {
+  key = db_group.owned_tables(Designs.writable(quilter))
+    .with_table(Fabrics.writable(quilter))
+    .with_table(Pieces.writable(quilter))
+    .key(["{id}"])
+  _ = db_group.update(edit tx, key, Group {}, Group.tables, Group.is_valid, change)
+}
+
+pub data Receipt is Json { id: Int, version: Int }
+
+pub fn add(edit tx: Tx, quilter: Owner, plan: Design) -> Receipt {
+  plan.check()
+  count = row.required(tx.one<Int>("select count(*) from {Designs.readable(quilter)}"))
+  if count >= max_designs_per_quilter {
+    fail error.conflict("delete a design to make room for this one", code: "too_many_designs")
+  }
+
+  id = db_group.next_id(edit tx, "design (id)")
+  update(edit tx, quilter, id, group => group = Group.of(plan, 1))
+  Receipt { id, version: 1 }
+}
+
+// `version` goes up by one at each save.
+pub data Versioned is Json { version: Int, design: Design }
+
+pub fn find(edit tx: Tx, quilter: Owner, id: Int) -> Versioned {
+  heading =
+    error.found(tx.one<Heading>("select * from {Designs.readable(quilter)} where id = {id}"))
+  fabrics = tx.all<Fabric>(
+    "select * from {Fabrics.readable(quilter)} where design_id = {id} order by position"
+  )
+  pieces = tx.all<Piece>(
+    "select * from {Pieces.readable(quilter)} where design_id = {id} order by position"
+  )
+  Versioned { version: heading.version, design: heading.to_design(fabrics, pieces) }
+}
+
+pub data Summary is Json, Row { id: Int, version: Int, name: Text }
+
+pub fn list(edit tx: Tx, quilter: Owner, wanted: db.PageRequest) -> Page<Summary> {
+  tx.page<Summary>(Designs.readable(quilter), "id", wanted)
+}
