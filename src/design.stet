@@ -51,8 +51,8 @@ spec fn Design.can_cut(self, wanted: Piece) -> Bool {
   }
 }
 
-// Fails with a 400 that names the field at fault.
-pub fn Design.check(self) {
+// Fails with a 400 that names the field at fault. `path` says where the design is in the request.
+pub fn Design.check(self, path: Str = "") {
   claim succeeds == (@problem() is none)
 
   problem = @problem() else return
@@ -74,5 +74,5 @@ pub fn Design.check(self) {
     )
   }
 
-  fail error.with_field(refusal, field)
+  fail error.with_field(refusal, "{path}{field}")
 }

@@ -9,10 +9,12 @@ import ./saved
 pub fn add_routes(edit router: http.Router<Text>) {
   router.query("GET /designs", list_designs)
   router.query("GET /designs/:id", show_design)
+  router.change("DELETE /designs/:id", remove_design)
 
   // This has room for the largest design, even if every letter of its names is escaped.
   router.with(http.Options { max_body: 2_000_000 }, group => {
     group.change("POST /designs", add_design)
+    group.change("PUT /designs/:id", revise_design)
   })
 }
 
@@ -28,4 +30,12 @@ fn show_design(quilter: Quilter, edit tx: Tx, id: Int) -> saved.Versioned {
 
 fn add_design(quilter: Quilter, edit tx: Tx, plan: Design) -> Created<saved.Receipt> {
   Created(saved.add(edit tx, quilter.owner(), plan))
+}
+
+fn revise_design(quilter: Quilter, edit tx: Tx, id: Int, edited: saved.Versioned) -> saved.Receipt {
+  saved.revise(edit tx, quilter.owner(), id, edited)
+}
+
+fn remove_design(quilter: Quilter, edit tx: Tx, id: Int) {
+  saved.remove(edit tx, quilter.owner(), id)
 }

@@ -1,6 +1,7 @@
 // These tests run the real server beside an empty database, on a simulated network and clock.
 import json
 import keys { FakeKeys }
+import tasks
 import server/access_test { Customer }
 import server/db { Schema }
 import server/scenarios { Reply, TestClient, anonymous, as_user, kill, start, wait }
@@ -149,12 +150,81 @@ test "a retry doesn't save a design twice, even if a reply is lost" {
   })
 }
 
+const plain: Str = `{"name":"Plain","blocks":9,"seam_allowance":"1/2","fabrics":[{"name":"blue","usable_width":"44","is_directional":false}],"pieces":[{"label":"all","fabric":"blue","shape":"square","width":"10","per_block":1}]}`
+
+fn revision(version: Int, design_json: Str) -> Text {
+  "\{\"version\":{version},\"design\":{design_json}}"
+}
+
+test "a revision replaces the whole design, and one that's stale or can't be cut changes nothing" {
+  with_server(() => {
+    ann = join("ann")
+    path = save_star(ann)
+    expect ann.put(path, revision(1, plain)).int_at("version") == 2
+    expect ann.put(path, revision(1, star_named("Stale"))).text_at("error") == "stale_version"
+    too_wide = ann.put(path, revision(2, plain.replace(`"10"`, `"44"`)))
+    expect too_wide.status() == 400 and too_wide.text_at("field") == "design.pieces[0].width"
+    expect ann.get(path).body == revision(2, plain)
+  })
+}
+
+test "when the phone and the laptop save at once, one wins whole and the other is told" {
+  with_server(() => {
+    devices = [join("ann"), log_in_on_phone("ann")]
+    path = save_star(devices[0])
+    edits = [copy plain, star_named("Renamed")]
+    statuses = simulate(only: [], () => {
+      tasks.map_index(2, i => devices[i].put(path, revision(1, edits[i])).status())
+    })
+
+    expect statuses.sorted() == [200, 409]
+    expect devices[0].get(path).body == revision(2, edits[if statuses[0] == 200 { 0 } else { 1 }])
+  })
+}
+
+test "whatever fails, a design is never half saved, and an acknowledged save is kept" {
+  set_time_limit(120s)
+  with_server(() => {
+    ann = join("ann")
+    path = save_star(ann)
+    reply = simulate(() => ann.put(path, revision(1, plain)))
+    now = ann.get(path).body
+    expect now == revision(2, plain)
+      or (now == revision(1, star_named("Star")) and reply.end is not :status(200))
+  })
+}
+
+test "deleting a design deletes its fabrics and pieces, and no other's" {
+  with_server(() => {
+    ann = join("ann")
+    (path, kept) = (save_star(ann), save_star(ann, "Kept"))
+    expect ann.delete(path).status() == 204
+    expect ann.get(path).status() == 404 and ann.delete(path).status() == 404
+    expect ann.put(path, revision(1, plain)).status() == 404
+    expect test_db.rows("select 1 from fabric").size == 2
+    expect test_db.rows("select 1 from piece").size == 5
+    expect ann.get(kept).json_at("design") == star_named("Kept")
+  })
+}
+
+test "another quilter's design is as if it didn't exist" {
+  with_server(() => {
+    (ann, bo) = (join("ann"), join("bo"))
+    path = save_star(ann)
+    expect bo.get(path).status() == 404 and anonymous().get(path).status() == 401
+    expect bo.put(path, revision(1, plain)).status() == 404 and bo.delete(path).status() == 404
+    expect bo.get("/designs").int_at("items.size") == 0
+    expect ann.get(path).body == revision(1, star_named("Star"))
+  })
+}
+
 fn set_up_quilter(name: Str) -> Customer {
   password = "{name} sews at night"
   change = json.object().put("old_password", password).put("new_password", password).finish()
   laptop = as_user(name).with_login(join(name).post("/password", change))
   phone = log_in_on_phone(name)
-  for number in 1..=2 { _ = save_star(laptop, "{name} {number}") }
+  _ = save_star(laptop, "{name} one")
+  _ = laptop.put(save_star(laptop, "{name} two"), revision(1, star_named("{name} three")))
   _ = laptop.get("/designs?after={laptop.get("/designs?limit=1").text_at("next")}")
   lost = laptop.get("/sessions").text_at("sessions.1.id")
   Customer {

@@ -120,3 +120,25 @@ pub data Summary is Json, Row { id: Int, version: Int, name: Text }
 pub fn list(edit tx: Tx, quilter: Owner, wanted: db.PageRequest) -> Page<Summary> {
   tx.page<Summary>(Designs.readable(quilter), "id", wanted)
 }
+
+// Saves `edited.design`, unless another device has saved since `edited.version` was read.
+pub fn revise(edit tx: Tx, quilter: Owner, id: Int, edited: Versioned) -> Receipt {
+  edited.design.check("design.")
+  update(edit tx, quilter, id, group => {
+    version = error.found(group.heading).version
+    if version != edited.version {
+      fail error.conflict("this design has changed since you read it", code: "stale_version")
+    }
+
+    group = Group.of(edited.design, version + 1)
+  })
+
+  Receipt { id, version: edited.version + 1 }
+}
+
+pub fn remove(edit tx: Tx, quilter: Owner, id: Int) {
+  update(edit tx, quilter, id, group => {
+    if group.heading is none { fail error.not_found() }
+    group = Group {}
+  })
+}
