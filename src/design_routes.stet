@@ -4,11 +4,14 @@ import server/http { Created, SignedIn }
 import server/owned
 import server/verbs { Verbs }
 import ./design { Design }
+import ./measure { Yards, yard }
+import ./quote { Increment, Quote }
 import ./saved
 
 pub fn add_routes(edit router: http.Router<Text>) {
   router.query("GET /designs", list_designs)
   router.query("GET /designs/:id", show_design)
+  router.query("GET /designs/:id/yardage", show_yardage)
   router.change("DELETE /designs/:id", remove_design)
 
   // This has room for the largest design, even if every letter of its names is escaped.
@@ -38,4 +41,11 @@ fn revise_design(quilter: Quilter, edit tx: Tx, id: Int, edited: saved.Versioned
 
 fn remove_design(quilter: Quilter, edit tx: Tx, id: Int) {
   saved.remove(edit tx, quilter.owner(), id)
+}
+
+// The increment isn't saved with a design, since it changes from shop to shop.
+data Shop is http.Query { increment: Increment = Yards { length: yard / 8 } }
+
+fn show_yardage(quilter: Quilter, edit tx: Tx, id: Int, shop: Shop) -> Quote {
+  quote.for_design(saved.find(edit tx, quilter.owner(), id).design, shop.increment)
 }

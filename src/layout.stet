@@ -2,14 +2,14 @@
 import json { Json }
 import sql { Row }
 import ./measure { Eighths }
-import ./piece { Length, Name }
+import ./piece { Length, Name, Shape }
 import ./strips { Run, Side, Strip }
 
 // A fabric whose print runs one way is directional.
 pub data Fabric is Json, Row { name: Name, usable_width: Length, is_directional: Bool }
 
 // `count` rectangles to cut. As it's drawn, `width` runs across the fabric.
-pub data Cut is Json { width: Side, height: Side, count: Size }
+pub data Cut is Json { label: Name, shape: Shape, width: Side, height: Side, count: Size }
 
 pub fn Fabric.has_room_for(self, width: Eighths, height: Eighths) -> Bool {
   width <= @usable_width or (not @is_directional and height <= @usable_width)

@@ -5,7 +5,7 @@ fn fabric_of(is_directional: Bool) -> Fabric {
 }
 
 fn cut_of(width: Int, height: Int, count: Size) -> Cut {
-  Cut { width: inch * width, height: inch * height, count }
+  Cut { label: "A", shape: :rectangle, width: inch * width, height: inch * height, count }
 }
 
 fn inches_needed(cuts: [Cut], is_directional: Bool) -> Int {

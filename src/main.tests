@@ -218,13 +218,33 @@ test "another quilter's design is as if it didn't exist" {
   })
 }
 
+test "the yardage is rounded up to the shop's increment" {
+  with_server(() => {
+    ann = join("ann")
+    path = "/designs/{ann.post("/designs", plain).int_at("id")}/yardage"
+
+    // Nine squares of 11 inches go four to a strip.
+    expect ann.get(path).text_at("fabrics.0.strips_length") == "33"
+    expect ann.get(path).text_at("fabrics.0.yards") == "1"
+    expect ann.get("{path}?increment=3/8").text_at("fabrics.0.yards") == "1 1/8"
+    for bad in ["0", "-1", "1/7", "11", "much"] {
+      expect ann.get("{path}?increment={bad}").text_at("field") == "increment"
+    }
+
+    expect join("bo").get(path).status() == 404
+  })
+}
+
 fn set_up_quilter(name: Str) -> Customer {
   password = "{name} sews at night"
   change = json.object().put("old_password", password).put("new_password", password).finish()
   laptop = as_user(name).with_login(join(name).post("/password", change))
   phone = log_in_on_phone(name)
-  _ = save_star(laptop, "{name} one")
-  _ = laptop.put(save_star(laptop, "{name} two"), revision(1, star_named("{name} three")))
+  _ = laptop.post("/designs", star_named("{name} one").replace("goose", "{name} goose"))
+  _ = laptop.put(
+    save_star(laptop, "{name} two"),
+    revision(1, star_named("{name} three").replace("goose", "{name} duck")),
+  )
   _ = laptop.get("/designs?after={laptop.get("/designs?limit=1").text_at("next")}")
   lost = laptop.get("/sessions").text_at("sessions.1.id")
   Customer {
@@ -237,5 +257,8 @@ fn set_up_quilter(name: Str) -> Customer {
 // a phone that's been signed out still can.
 test "each route keeps quilters apart" {
   set_time_limit(5m)
-  access_test.run(with_server, set_up_quilter)
+  access_test.run(with_server, set_up_quilter, [
+    // An increment is a length, so another quilter's id works there as any number would.
+    :shared_input("GET /designs/:id/yardage", "increment"),
+  ])
 }

@@ -1,0 +1,69 @@
+import ./measure { inch }
+import ./piece { Count, Length, Shape }
+
+const eighth_yard: Increment = Yards { length: yard / 8 }
+
+fn fabric_of(name: Name, is_directional: Bool) -> Fabric {
+  Fabric { name, usable_width: inch * 40, is_directional }
+}
+
+fn piece_of(fabric: Name, shape: Shape, width: Length, per_block: Count) -> Piece {
+  Piece { label: "A", fabric, shape, width, per_block }
+}
+
+fn yards_for(plan: Design, increment: Increment = eighth_yard) -> List<Text> {
+  for_design(plan, increment).fabrics.map(quoted => "{quoted.yards}")
+}
+
+test "a Friendship Star, worked out by hand" {
+  plan = Design {
+    name: "Friendship Star",
+    blocks: 30,
+    fabrics: [fabric_of("gold", false), fabric_of("stripe", true), fabric_of("unused", false)],
+    pieces: [
+      piece_of("gold", :square, inch * 4, 1),
+      piece_of("stripe", :half_square_triangle, inch * 4, 4),
+      piece_of("gold", :half_square_triangle, inch * 4, 4),
+    ],
+  }
+
+  // Gold has 60 squares of 4 7/8 in 8 strips, whose last also holds 4 squares of 4 1/2. The other
+  // 26 of those take 4 strips, for 57 inches in all. The stripe has 120 squares in 15 strips.
+  lengths = for_design(plan, eighth_yard).fabrics.map(quoted => "{quoted.strips_length}")
+  expect lengths == ["57", "73 1/8", "0"]
+  expect yards_for(plan) == ["1 5/8", "2 1/8", "0"]
+  expect yards_for(plan, Yards { length: yard / 2 }) == ["2", "2 1/2", "0"]
+}
+
+fn one_square(width: Length) -> Design {
+  pieces = [piece_of("red", :square, width, 1)]
+  Design { name: "One", blocks: 1, fabrics: [fabric_of("red", false)], pieces }
+}
+
+test "an exact fit isn't rounded up, and an eighth of an inch more is" {
+  expect yards_for(one_square(inch * 4)) == ["1/8"]
+  expect yards_for(one_square(inch * 4 + 1)) == ["1/4"]
+}
+
+// The claims say nothing of a call that panics, so this tries designs of any size.
+test "any design that can be saved is quoted enough to cover its finished pieces" (
+  blocks: Count,
+  seam_allowance: piece.SeamAllowance,
+  fabric: Fabric,
+  sizes: List<(Shape, Length, Length, Count)>,
+  increment: Increment,
+) {
+  var plan = Design { name: "Any", blocks, seam_allowance, fabrics: [fabric], pieces: [] }
+  var quarters_of_area: i128 = 0
+  for (shape, width, other_side, per_block) in sizes.first_items(500) {
+    height = if shape is :rectangle { some(other_side) } else { none }
+    added = Piece { label: "A", fabric: fabric.name, shape, width, height, per_block }
+    if (Design { ..plan, pieces: [added] }).problem() is not none { continue }
+    plan.pieces.push(added)
+    area = i128(Int(width) * Int(height else width)) * per_block * blocks
+    quarters_of_area += area * 4 / shape.per_cut
+  }
+
+  bought = for_design(plan, increment).fabrics[0].yards.length
+  expect i128(Int(bought)) * Int(fabric.usable_width) * 4 >= quarters_of_area
+}
