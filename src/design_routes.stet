@@ -1,8 +1,11 @@
 // The routes for a quilter's designs.
+import error
 import server/db { Page, Tx }
 import server/http { Created, SignedIn }
 import server/owned
+import server/sheets
 import server/verbs { Verbs }
+import ./chart
 import ./design { Design }
 import ./measure { Yards, yard }
 import ./quote { Increment, Quote }
@@ -12,6 +15,7 @@ pub fn add_routes(edit router: http.Router<Text>) {
   router.query("GET /designs", list_designs)
   router.query("GET /designs/:id", show_design)
   router.query("GET /designs/:id/yardage", show_yardage)
+  router.query("GET /designs/:id/chart.csv", download_chart)
   router.change("DELETE /designs/:id", remove_design)
 
   // This has room for the largest design, even if every letter of its names is escaped.
@@ -48,4 +52,21 @@ data Shop is http.Query { increment: Increment = Yards { length: yard / 8 } }
 
 fn show_yardage(quilter: Quilter, edit tx: Tx, id: Int, shop: Shop) -> Quote {
   quote.for_design(saved.find(edit tx, quilter.owner(), id).design, shop.increment)
+}
+
+// Without a fabric, the chart has them all.
+data ChartOf is http.Query { fabric: Text? = none }
+
+fn download_chart(
+  quilter: Quilter,
+  edit tx: Tx,
+  id: Int,
+  shop: Shop,
+  wanted: ChartOf,
+) -> http.Response {
+  quoted = show_yardage(quilter, edit tx, id, shop).fabrics
+  name = wanted.fabric else return sheets.download("cutting-chart.csv", chart.sheet_for(quoted))
+  at = quoted.find_where(each => each.fabric == name)
+    else fail error.not_found("the design has no fabric of this name")
+  sheets.download("cutting-chart-{name}.csv", chart.sheet_for(quoted[at..=at]))
 }

@@ -235,6 +235,23 @@ test "the yardage is rounded up to the shop's increment" {
   })
 }
 
+test "a cutting chart downloads for one fabric, or for them all" {
+  with_server(() => {
+    ann = join("ann")
+    path = "{save_star(ann)}/chart.csv"
+    whole = ann.get(path)
+    expect whole.header("content-type") == "text/csv; charset=utf-8"
+    expect whole.contains("goose") and whole.contains("center")
+
+    // The stripe's 42 centers take 7 strips of 6 1/2 inches, and its 336 points 34 of 3 7/8.
+    stripe = ann.get("{path}?fabric=red%2Fwhite+stripe&increment=1/2")
+    expect stripe.header("content-disposition").starts_with("attachment")
+    expect stripe.contains("red/white stripe,5 yd") and not stripe.contains("goose")
+    expect ann.get("{path}?fabric=ivory").status() == 404
+    expect join("bo").get(path).status() == 404
+  })
+}
+
 fn set_up_quilter(name: Str) -> Customer {
   password = "{name} sews at night"
   change = json.object().put("old_password", password).put("new_password", password).finish()

@@ -14,6 +14,7 @@ pub data Quote is Json { increment: Increment, fabrics: List<FabricQuote> }
 // A run in one of the `strips` names its cut by its position in `cuts`.
 pub data FabricQuote {
   fabric: Name,
+  is_directional: Bool,
   yards: Yards,
   strips_length: Eighths,
   cuts: List<Cut>,
@@ -49,7 +50,14 @@ fn for_fabric(plan: Design, fabric: Fabric, increment: Increment) -> FabricQuote
   laid = layout.lay_out(cuts, fabric)
   strips_length = strips.total_length(laid)
   yards = Yards { length: Eighths(Int(strips_length).round_up(Int(increment.length))) }
-  FabricQuote { fabric: fabric.name, yards, strips_length, cuts, strips: laid }
+  FabricQuote {
+    fabric: fabric.name,
+    is_directional: fabric.is_directional,
+    yards,
+    strips_length,
+    cuts,
+    strips: laid,
+  }
 }
 
 // Returns a cut for each of the pieces that use this fabric.

@@ -1,0 +1,54 @@
+import ./design { Design }
+import ./layout { Fabric }
+import ./measure { Yards, inch, yard }
+import ./piece { Name, Piece }
+
+fn chart_rows(name: Name, is_directional: Bool) -> List<Text> {
+  plan = Design {
+    name: "Rails",
+    blocks: 4,
+    fabrics: [Fabric { name, usable_width: inch * 40, is_directional }],
+    pieces: [
+      Piece {
+        label: "rail",
+        fabric: name,
+        shape: :rectangle,
+        width: inch * 3,
+        height: inch * 15,
+        per_block: 1,
+      },
+      Piece {
+        label: "tip",
+        fabric: name,
+        shape: :half_square_triangle,
+        width: inch * 2,
+        per_block: 1,
+      },
+    ],
+  }
+
+  var sheet = sheet_for(quote.for_design(plan, Yards { length: yard / 8 }).fabrics)
+  csv.rows(sheet.take_text(), ',').map(row => row.join("|"))
+}
+
+test "a chart says what to buy, which strips to cut, and what to cut from each" {
+  expect chart_rows("red", false) == [
+    "Fabric|Buy|Strips to cut|Strip length|Piece|Cuts per strip|Across|Along|Rotated|Then",
+    "red|1/4 yd||||||||",
+    "red||1|3 1/2 in|rail|2|15 1/2 in|3 1/2 in|yes|",
+    "red||||tip|2|2 7/8 in|2 7/8 in|no|cut on one diagonal",
+    "red||1|3 1/2 in|rail|2|15 1/2 in|3 1/2 in|yes|",
+  ]
+}
+
+test "a one-way print's chart rotates nothing, and keeps one triangle from each square" {
+  expect chart_rows("red", true)[1..] == [
+    "red|1/2 yd||||||||",
+    "red||1|15 1/2 in|rail|4|3 1/2 in|15 1/2 in|no|",
+    "red||||tip|4|2 7/8 in|2 7/8 in|no|cut on one diagonal and keep the half that points the right way",
+  ]
+}
+
+test "a spreadsheet won't run a name as a formula" {
+  expect chart_rows("=1+1", false)[1].starts_with("'=1+1|")
+}
