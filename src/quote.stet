@@ -27,6 +27,7 @@ pub fn for_design(plan: Design, increment: Increment) -> Quote {
   claim every at, quoted in result.fabrics {
     spec fabric = plan.fabrics[at]
     quoted.fabric == fabric.name
+      and quoted.is_directional == fabric.is_directional
       and quoted.cuts == cuts_from(plan, fabric)
       and layout.is_sound(quoted.strips, quoted.cuts, fabric)
       and buys_just_enough(quoted, increment)
@@ -43,7 +44,8 @@ spec fn buys_just_enough(quoted: FabricQuote, increment: Increment) -> Bool {
 }
 
 fn for_fabric(plan: Design, fabric: Fabric, increment: Increment) -> FabricQuote {
-  claim result.fabric == fabric.name and result.cuts == cuts_from(plan, fabric)
+  claim result.fabric == fabric.name and result.is_directional == fabric.is_directional
+  claim result.cuts == cuts_from(plan, fabric)
   claim layout.is_sound(result.strips, result.cuts, fabric) and buys_just_enough(result, increment)
 
   cuts = cuts_from(plan, fabric)
