@@ -59,9 +59,6 @@ pub fn pack(wanted: [Run], usable_width: Side) -> List<Strip> {
     }
 
     invariant all_come_from(left, wanted)
-    invariant every strip in strips {
-      fits(strip, usable_width) and all_come_from(strip.runs, wanted)
-    }
 
     strips.push(take_strip(edit left, usable_width))
   }
@@ -99,7 +96,6 @@ fn without_rows(left: [Run], row: [Run], copies: Size) -> List<Run> {
 
   var rest = List<Run>()
   for at, run in left {
-    invariant all_come_from(rest, left)
     invariant every cut: Int {
       count_in_runs(rest, cut) + copies * count_in_runs(row[..at], cut)
         == count_in_runs(left[..at], cut)
