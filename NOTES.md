@@ -14,3 +14,15 @@
 5. I'm never told to buy less than the total length of the strips.
 6. Nobody but me can see or change my designs.
 7. Once I've signed my lost phone out, it can't get back in without my password.
+
+## Other rules
+- A design is refused with 400 if two fabrics have exactly the same name, or a piece names a fabric that isn't listed.
+- A fabric that no piece uses is quoted at 0 yards.
+- Pieces lie as they're drawn, unless a layout that rotates some is shorter, or one only fits when it's rotated. So a long border in a plain fabric is cut along the bolt.
+- Triangles share a square only with others of the same piece.
+- A design has at most 100 fabrics and 500 pieces, 10,000 blocks, and 10,000 of a piece in a block. A size or a usable width is at most 1,000 inches, a seam allowance 12 inches, an increment 10 yards, and a name 100 characters.
+- A quilter can keep 1,000 designs, and gets 409 for one more.
+- Another quilter's design or session gets 404, as one that doesn't exist does.
+- A password has at least 8 characters, and can't be a well-known one. There's no way to reset a forgotten one, since the service sends no mail.
+- A sign-in lasts 30 days. A quilter can have 20, and one more ends the least recently used.
+- A save that's repeated with the same `idempotency-key` header gets the first reply, and isn't made twice.

@@ -1,2 +1,65 @@
 # Quilt Yardage Calculator
-An HTTP service, on Postgres, that tells quilters how much of each fabric to buy.
+An HTTP service, on Postgres, that tells quilters how much of each fabric to buy. A quilter saves a block design. The service adds seam allowances, packs the cut pieces into strips across each fabric's width, and gives the yardage and a cutting chart.
+
+## Running it
+Postgres 14 or later has to be installed. This serves http://127.0.0.1:8080, on a development database in data/:
+
+    stet build
+    kit/bin/with-database tmp/main
+
+To use your own database, set `DATABASE_URL` and run the program directly. `HOST` and `PORT` say where it listens, and `HOSTS` lists the names that it answers to.
+
+## Using it
+Join, and keep the token:
+
+    TOKEN=$(curl -s 127.0.0.1:8080/join --json '{"name": "ann", "password": "ann sews at night"}' | cut -d'"' -f8)
+
+Save a design, ask for its yardage at a shop that cuts quarter yards, and download a chart:
+
+    curl 127.0.0.1:8080/designs -H "Authorization: Bearer $TOKEN" --json '{
+      "name": "Friendship Star", "blocks": 30, "seam_allowance": "1/4",
+      "fabrics": [
+        {"name": "gold", "usable_width": 40, "is_directional": false},
+        {"name": "stripe", "usable_width": "42 1/2", "is_directional": true}],
+      "pieces": [
+        {"label": "center", "fabric": "gold", "shape": "square", "width": 4, "per_block": 1},
+        {"label": "point", "fabric": "gold", "shape": "half_square_triangle", "width": 4, "per_block": 4},
+        {"label": "sashing", "fabric": "stripe", "shape": "rectangle", "width": 2.5, "height": 12, "per_block": 2}]}'
+    curl '127.0.0.1:8080/designs/1/yardage?increment=1/4' -H "Authorization: Bearer $TOKEN"
+    curl -OJ '127.0.0.1:8080/designs/1/chart.csv?fabric=gold' -H "Authorization: Bearer $TOKEN"
+
+- Sizes are finished ones, in inches and whole eighths: `2.5` or `"2 1/2"`. The seam allowance is 1/4 unless you give one.
+- `width` runs across the fabric, and `height` along the bolt. `is_directional` marks a one-way print.
+- A shape is a `square`, a `rectangle` (the only one with a `height`), a `half_square_triangle` (whose width is a short side) or a `quarter_square_triangle` (whose width is the long side).
+- `increment` is in yards, and is 1/8 unless you give one.
+
+| Route | What it does |
+|-|-|
+| `POST /join`, `POST /login` | Takes a `name` and a `password`, and returns a `token` |
+| `POST /logout` | Signs this device out |
+| `GET /sessions` | Lists your signed-in devices |
+| `DELETE /sessions/:id` | Signs one out, such as a lost phone |
+| `POST /password` | Takes `old_password` and `new_password`, signs every device out, and returns a new `token` |
+| `POST /designs` | Saves a design, and returns its `id` and `version` |
+| `GET /designs` | Lists yours, 100 at a time. Pass a page's `next` as `after` |
+| `GET /designs/:id` | Returns `version` and `design` |
+| `PUT /designs/:id` | Takes the same two back. It gets 409 if another device has saved since that version |
+| `DELETE /designs/:id` | Deletes it |
+| `GET /designs/:id/yardage` | Gives each fabric's `yards`, `cuts` and `strips`. Takes `increment` |
+| `GET /designs/:id/chart.csv` | Downloads the cutting chart. Takes `increment`, and `fabric` for just one |
+
+## What's proved, and what's tested
+It's proved, of every quote that's worked out from a design, that:
+- A square or a rectangle is cut at its finished size plus the seam allowance on each side. A triangle's square also has the allowance for its slanted seams, rounded up to an eighth.
+- No piece from a directional fabric is rotated.
+- No strip holds pieces wider in total than the usable width, or a piece that's longer than the strip.
+- A fabric's strips hold exactly the cuts that its pieces need for all the blocks. That a square yields two or four triangles is only tested.
+- The yardage is the fewest whole increments that cover the total length of the strips.
+
+These are only tested:
+- That only its quilter can see or change a design, and that a phone which has been signed out stays out.
+- That a design is saved whole and reads back the same, through crashes, retries and two devices saving at once.
+- Reading and writing lengths, and turning a quote into JSON or a chart.
+- That every design which can be saved gets a quote, up to the largest.
+
+The ranges of sizes and counts are checked at run time, and so is that each piece fits its fabric. The packing is tested against a plain first-fit model, and isn't always the shortest possible.
