@@ -53,5 +53,21 @@ pub Migrations is db.Schema {
           foreign key (quilter_id, design_id) references design)
         """,
     ),
+
+    // Each quilter numbers their own designs, since one sequence shows how many the others have
+    // saved. Those who have already joined go on from a round number past the sequence, so that
+    // none of its ids comes back. With it gone, an older build can't hand out an id that's in use.
+    db.step(
+      "number_designs_by_quilter",
+      """
+        alter table design alter id drop default;
+        create table design_counter (
+          quilter_id text primary key references st_member,
+          last_id bigint not null);
+        insert into design_counter (quilter_id, last_id)
+          select id, (last_value / 1000000 + 1) * 1000000 from st_member, design_id_seq;
+        drop sequence design_id_seq
+        """,
+    ).block_rollback(),
   ]
 }

@@ -1,11 +1,14 @@
 // These tests run the real server beside an empty database, on a simulated network and clock.
 import json
 import keys { FakeKeys }
+import sql
 import tasks
 import server/access_test { Customer }
-import server/db { Schema }
+import server/db { Db, Schema }
 import server/scenarios { Reply, TestClient, anonymous, as_user, kill, start, wait }
 import server/test_db
+import server/two_worlds
+import ./saved
 
 with scenarios
 
@@ -215,6 +218,65 @@ test "another quilter's design is as if it didn't exist" {
     expect bo.put(path, revision(1, plain)).status() == 404 and bo.delete(path).status() == 404
     expect bo.get("/designs").int_at("items.size") == 0
     expect ann.get(path).body == revision(1, star_named("Star"))
+  })
+}
+
+// This plays the scene with and without Ann's design, and fails if Bo is sent anything different.
+test "another quilter can't tell that a design was saved" {
+  set_time_limit(5m)
+  two_worlds.run(with_server, worlds => {
+    (ann, bo) = (join("ann"), join("bo"))
+    _ = worlds.secretly(
+      owner: ann,
+      outsiders: [bo, anonymous()],
+      () => ann.with_header("idempotency-key", "k").post("/designs", star_named("Star")),
+    )
+
+    // His design has the same name and the same key as hers.
+    added = bo.with_header("idempotency-key", "k").post("/designs", star_named("Star"))
+    expect bo.put("/designs/{added.int_at("id")}", revision(1, plain)).status() == 200
+    worlds.also_get(["/designs?limit=1"])
+  })
+}
+
+test "each quilter's designs are numbered from 1, and a deleted one's id never comes back" {
+  with_server(() => {
+    (ann, bo) = (join("ann"), join("bo"))
+    expect [save_star(ann), save_star(bo, "Bo's"), save_star(ann)]
+      == ["/designs/1", "/designs/1", "/designs/2"]
+    expect ann.delete("/designs/2").status() == 204 and ann.delete("/designs/1").status() == 204
+    expect save_star(ann) == "/designs/3"
+    expect bo.get("/designs/1").body == revision(1, star_named("Bo's"))
+  })
+}
+
+test "designs that two devices add at once get different ids" {
+  with_server(() => {
+    devices = [join("ann"), log_in_on_phone("ann")]
+    paths = simulate(only: [], () => tasks.map_index(2, i => save_star(devices[i], "Star {i}")))
+    expect paths.sorted() == ["/designs/1", "/designs/2"]
+    for i, path in paths {
+      expect devices[0].get(path).text_at("design.name") == "Star {i}"
+    }
+  })
+}
+
+test "ids from the shared sequence stay as they were, and aren't given out again" {
+  // Ann has design 7. The sequence got to 9, so she may have deleted 8 and 9.
+  old_rows: Sql = """
+    insert into st_member (id, name, login_name, stamp) values ('a', 'ann', 'ann', '');
+    insert into design values ('a', 7, 1, 'Old', 1, '1/4');
+    select setval('design_id_seq', 9)
+    """
+  test_db.run(main, database.Migrations.steps[..6], inserts: [old_rows], () => {
+    with Db = test_db.of_scene() {
+      ann = test_db.owner("a")
+      kept = db.transaction(tx => saved.find(edit tx, ann, 7)).design
+      expect kept.name == "Old"
+      expect db.transaction(tx => saved.add(edit tx, ann, kept)).id == 1_000_001
+    }
+
+    expect save_star(join("bo")) == "/designs/1"
   })
 }
 

@@ -35,6 +35,13 @@ Pieces is tables.OfMember {
   member_column = "quilter_id"
 }
 
+type Counters {}
+
+Counters is tables.OfMember {
+  name = "design_counter"
+  member_column = "quilter_id"
+}
+
 data Heading is Row { version: Int, name: Name, blocks: Count, seam_allowance: SeamAllowance }
 
 // One design's rows, which are locked and saved together. A Map's keys are positions in the design.
@@ -95,9 +102,17 @@ pub fn add(edit tx: Tx, quilter: Owner, plan: Design) -> Receipt {
     fail error.conflict("delete a design to make room for this one", code: "too_many_designs")
   }
 
-  id = db_group.next_id(edit tx, "design (id)")
+  id = next_id(edit tx, quilter)
   update(edit tx, quilter, id, group => group = Group.of(plan, 1))
   Receipt { id, version: 1 }
+}
+
+// A deleted design's id is never used again, or a device that still had it could save over another.
+fn next_id(edit tx: Tx, quilter: Owner) -> Int {
+  row.required(tx.execute_one<Int>("""
+    insert into {Counters.writable(quilter)} (last_id) values (1)
+    on conflict (quilter_id) do update set last_id = design_counter.last_id + 1 returning last_id
+    """))
 }
 
 // `version` goes up by one at each save.
