@@ -56,8 +56,11 @@ It's proved, of every quote that's worked out from a design, that:
 - A fabric's strips hold exactly the cuts that its pieces need for all the blocks. That a square yields two or four triangles is only tested.
 - The yardage is the fewest whole increments that cover the total length of the strips.
 
+It's also proved that every statement on the designs' tables is made for a request, and is given only the rows of that request's signed-in quilter. The compiler refuses any other way to those tables. The proof stops at the server library, which finds who is signed in and writes the SQL that picks out their rows.
+
 These are only tested:
-- That only its quilter can see or change a design, and that a phone which has been signed out stays out.
+- That no reply to another quilter, not even an id or a refusal, shows that a design exists. How long a reply takes isn't compared.
+- That a phone which has been signed out stays out.
 - That a design is saved whole and reads back the same, through crashes, retries and two devices saving at once.
 - Reading and writing lengths, and turning a quote into JSON or a chart.
 - That every design which can be saved gets a quote, up to the largest.

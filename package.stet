@@ -5,6 +5,10 @@ limits src/main.stet
   may listen on ($HOST or 127.0.0.1):($PORT or 8080)
   may connect to $DATABASE_URL
 
-  // One module says which rows a statement can reach.
+  // One module says which rows a statement can reach, by the two calls that main's claims cover.
   only src/saved may use server/tables
+  nobody may use server/tables except tables.OfMember.readable, tables.OfMember.writable
   nobody may use db.unchecked
+
+  // Among others, these would let code act as a quilter who hasn't signed in.
+  nobody may use other opt-outs

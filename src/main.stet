@@ -4,14 +4,26 @@
 import cores
 import settings
 import system
+import server/auth { Owner }
 import server/config
 import server/db { Db }
 import server/http
 import server/session
 import server/session_sql
+import server/tables
 import ./accounts
 import ./database
 import ./design_routes
+
+// Only the library's sign-in can make a `SignedIn`, and it gives a handler just its own caller's.
+spec fn is_caller(quilter: Owner) -> Bool {
+  any http.SignedIn.owner(_) returned owner { identical(owner, quilter) }
+}
+
+// Designs are only ever read or written for a request, and as that request's own quilter. These two
+// limit a statement to one quilter's rows, and package.stet rules out other ways to their tables.
+claim before tables.OfMember.readable(quilter, _) inside http.run_route { is_caller(quilter) }
+claim before tables.OfMember.writable(quilter, _) inside http.run_route { is_caller(quilter) }
 
 fn add_routes(edit router: http.Router<Text>) {
   accounts.add_routes(edit router)

@@ -221,6 +221,22 @@ test "another quilter's design is as if it didn't exist" {
   })
 }
 
+test "two quilters' designs that have the same id are kept apart" {
+  with_server(() => {
+    (ann, bo) = (join("ann"), join("bo"))
+    path = save_star(ann)
+    paths = [copy path, "{path}/yardage", "{path}/chart.csv", "/designs"]
+    hers = paths.map(each => ann.get(each).body)
+
+    expect bo.post("/designs", plain).int_at("id") == 1
+    expect bo.put(path, revision(1, plain)).status() == 200
+    expect bo.get(path).body == revision(2, plain)
+    expect paths.map(each => ann.get(each).body) == hers
+    expect bo.delete(path).status() == 204
+    expect paths.map(each => ann.get(each).body) == hers
+  })
+}
+
 // This plays the scene with and without Ann's design, and fails if Bo is sent anything different.
 test "another quilter can't tell that a design was saved" {
   set_time_limit(5m)
