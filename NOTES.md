@@ -25,5 +25,5 @@
 - Each quilter's designs are numbered from 1, and a deleted design's id is never used again. A quilter who joined while all ids came from one sequence keeps theirs, and goes on from the next million.
 - Another quilter's design or session gets 404, as one that doesn't exist does.
 - A password has at least 8 characters, and can't be a well-known one. There's no way to reset a forgotten one, since the service sends no mail.
-- A sign-in lasts 30 days. A quilter can have 20, and one more ends the least recently used.
+- A sign-in lasts 30 days, however much it's used. A quilter can have 20, and one more ends the least recently used, to within a minute.
 - A save that's repeated with the same `idempotency-key` header gets the first reply, and isn't made twice.

@@ -60,7 +60,7 @@ It's also proved that every statement on the designs' tables is made for a reque
 
 These are only tested:
 - That no reply to another quilter, not even an id or a refusal, shows that a design exists. How long a reply takes isn't compared.
-- That a phone which has been signed out stays out.
+- That a phone which has been signed out stays out, that a sign-in ends after 30 days, and that a 21st ends the least recently used.
 - That a design is saved whole and reads back the same, through crashes, retries and two devices saving at once.
 - Reading and writing lengths, and turning a quote into JSON or a chart.
 - That every design which can be saved gets a quote, up to the largest.

@@ -5,7 +5,9 @@ import sql
 import tasks
 import server/access_test { Customer }
 import server/db { Db, Schema }
-import server/scenarios { Reply, TestClient, anonymous, as_user, kill, start, wait }
+import server/scenarios {
+  Reply, TestClient, anonymous, as_user, day, kill, move_clock, start, wait,
+}
 import server/test_db
 import server/two_worlds
 import ./saved
@@ -91,6 +93,47 @@ test "a new password needs the old one, and shuts the phone out" {
   })
 }
 
+fn is_signed_in(device: TestClient) -> Bool {
+  status = device.get("/designs").status()
+  expect status == 200 or status == 401
+  status == 200
+}
+
+test "a sign-in ends after 30 days, whether or not it's used" {
+  with_server(() => {
+    (busy, idle) = (join("ann"), log_in_on_phone("ann"))
+    for _ in 0..29 {
+      move_clock(day)
+      expect is_signed_in(busy)
+    }
+
+    later = log_in_on_phone("ann")
+    move_clock(day - 1m)
+    expect is_signed_in(busy) and is_signed_in(idle)
+    move_clock(2m)
+    expect not is_signed_in(busy) and not is_signed_in(idle)
+    expect later.get("/sessions").int_at("sessions.size") == 1
+  })
+}
+
+test "the 21st sign-in ends the least recently used, and no other" {
+  with_server(() => {
+    bo = join("bo")
+    var devices: List<TestClient> = [join("ann")]
+    for _ in 1..20 {
+      move_clock(1h)
+      devices.push(log_in_on_phone("ann"))
+    }
+
+    // Using the oldest leaves the second as the least recently used.
+    move_clock(1h)
+    expect devices[0].get("/sessions").int_at("sessions.size") == 20
+    devices.push(log_in_on_phone("ann"))
+    for at, device in devices { expect is_signed_in(device) == (at != 1) }
+    expect is_signed_in(bo)
+  })
+}
+
 // A Sawtooth Star, with a twelve-inch block. Its name is to be replaced.
 const star: Str = """
   \{"name":"NAME","blocks":42,"seam_allowance":"1/4","fabrics":[
@@ -150,6 +193,45 @@ test "a retry doesn't save a design twice, even if a reply is lost" {
     path = save_star(ann)
     expect ann.get("/designs").int_at("items.size") == 1
     expect ann.get(path).json_at("design") == star_named("Star")
+  })
+}
+
+test "a phone that's been signed out can't repeat a save, or set a password" {
+  with_server(() => {
+    (laptop, phone) = (join("ann"), log_in_on_phone("ann").with_header("idempotency-key", "k"))
+    _ = save_star(phone)
+    expect laptop.delete("/sessions/{laptop.get("/sessions").text_at("sessions.1.id")}").status()
+      == 204
+    expect phone.post("/designs", star_named("Star")).status() == 401
+    change = `{"old_password":"ann sews at night","new_password":"a thief's choice"}`
+    expect phone.post("/password", change).status() == 401
+    expect is_signed_in(laptop)
+  })
+}
+
+test "whatever fails, a phone is out once the laptop has been told so" {
+  set_time_limit(120s)
+  with_server(() => {
+    (laptop, phone) = (join("ann"), log_in_on_phone("ann"))
+    path = "/sessions/{laptop.get("/sessions").text_at("sessions.1.id")}"
+    reply = simulate(() => laptop.delete(path))
+    if reply.end is :status(204) { expect not is_signed_in(phone) }
+
+    // Otherwise the list tells the truth, so the quilter can see whether to try again.
+    expect is_signed_in(phone) == (laptop.get("/sessions").int_at("sessions.size") == 2)
+  })
+}
+
+test "a phone that saves while it's being signed out is either refused or saved, and ends up out" {
+  with_server(() => {
+    (laptop, phone) = (join("ann"), log_in_on_phone("ann"))
+    path = "/sessions/{laptop.get("/sessions").text_at("sessions.1.id")}"
+    (ended, added) = simulate(only: [], () => {
+      tasks.all(() => laptop.delete(path).status(), () => phone.post("/designs", plain).status())
+    })
+
+    expect ended == 204 and not is_signed_in(phone)
+    expect added == if laptop.get("/designs").int_at("items.size") == 1 { 201 } else { 401 }
   })
 }
 
