@@ -82,11 +82,26 @@ fn times_root_two(length: Eighths) -> Eighths {
 pub fn Piece.cuts_needed(self, blocks: Count, is_directional: Bool) -> Int {
   spec pieces = @per_block * blocks
   claim result >= 1
-  claim if is_directional {
-    result == pieces
-  } else {
-    (result - 1) * @shape.per_cut < pieces <= result * @shape.per_cut
+
+  // There are enough, and one fewer wouldn't do.
+  claim match @shape {
+    :half_square_triangle if not is_directional => 2 * (result - 1) < pieces <= 2 * result
+    :quarter_square_triangle if not is_directional => 4 * (result - 1) < pieces <= 4 * result
+    else => result == pieces
   }
 
+  // The cuts never have less fabric in them than the finished pieces do, even with no seams.
+  claim 4 * result * Int(@width) * Int(@height else @width) >= pieces * @four_times_area()
+
   (@per_block * blocks).ceil_div(if is_directional { 1 } else { @shape.per_cut })
+}
+
+// A triangle's area isn't always a whole number.
+spec fn Piece.four_times_area(self) -> Int {
+  width = Int(@width)
+  match @shape {
+    :square | :rectangle => 4 * width * Int(@height else @width)
+    :half_square_triangle => 2 * width * width  // Its height is the same as its base.
+    :quarter_square_triangle => width * width   // Its height is half of its base.
+  }
 }

@@ -61,7 +61,11 @@ test "any design that can be saved is quoted enough to cover its finished pieces
     if (Design { ..plan, pieces: [added] }).problem() is not none { continue }
     plan.pieces.push(added)
     area = i128(Int(width) * Int(height else width)) * per_block * blocks
-    quarters_of_area += area * 4 / shape.per_cut
+    quarters_of_area += area * match shape {
+      :square | :rectangle => 4
+      :half_square_triangle => 2
+      :quarter_square_triangle => 1
+    }
   }
 
   bought = for_design(plan, increment).fabrics[0].yards.length
