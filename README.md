@@ -53,7 +53,7 @@ It's proved, of every quote that's worked out from a design, that:
 - A square or a rectangle is cut at its finished size plus the seam allowance on each side. A triangle's square also has the allowance for its slanted seams, rounded up to an eighth.
 - No piece from a directional fabric is rotated.
 - No strip holds pieces wider in total than the usable width, or a piece that's longer than the strip.
-- A fabric's strips hold exactly the cuts that its pieces need for all the blocks. A square yields two half-square triangles or four quarter-square ones, but only one of either in a one-way print.
+- Each piece has a cut of its own, with its label and shape, and its fabric's strips hold exactly as many as all the blocks need. A square yields two half-square triangles or four quarter-square ones, but only one of either in a one-way print.
 - The yardage is the fewest whole increments that cover the total length of the strips.
 
 It's also proved that every statement on the designs' tables is made for a request, and is given only the rows of that request's signed-in quilter. The compiler refuses any other way to those tables. The proof stops at the server library, which finds who is signed in and writes the SQL that picks out their rows.

@@ -23,12 +23,12 @@ pub data FabricQuote {
 
 pub fn for_design(plan: Design, increment: Increment) -> Quote {
   require plan.problem() is none
-  claim result.fabrics.size == plan.fabrics.size
+  claim result.increment == increment and result.fabrics.size == plan.fabrics.size
   claim every at, quoted in result.fabrics {
     spec fabric = plan.fabrics[at]
     quoted.fabric == fabric.name
       and quoted.is_directional == fabric.is_directional
-      and quoted.cuts == cuts_from(plan, fabric)
+      and are_cuts_of(quoted.cuts, plan, fabric)
       and layout.is_sound(quoted.strips, quoted.cuts, fabric)
       and buys_just_enough(quoted, increment)
   }
@@ -45,7 +45,7 @@ spec fn buys_just_enough(quoted: FabricQuote, increment: Increment) -> Bool {
 
 fn for_fabric(plan: Design, fabric: Fabric, increment: Increment) -> FabricQuote {
   claim result.fabric == fabric.name and result.is_directional == fabric.is_directional
-  claim result.cuts == cuts_from(plan, fabric)
+  claim are_cuts_of(result.cuts, plan, fabric)
   claim layout.is_sound(result.strips, result.cuts, fabric) and buys_just_enough(result, increment)
 
   cuts = cuts_from(plan, fabric)
@@ -62,21 +62,21 @@ fn for_fabric(plan: Design, fabric: Fabric, increment: Increment) -> FabricQuote
   }
 }
 
-// Returns a cut for each of the pieces that use this fabric.
-fn cuts_from(plan: Design, fabric: Fabric) -> List<Cut> {
-  // No piece is left out, or cut too small, or too few times for the whole quilt.
-  claim every each in plan.pieces {
-    if each.fabric == fabric.name {
-      any cut in result {
-        cut.label == each.label
-          and cut.width == each.cut_size(plan.seam_allowance).width
-          and cut.height == each.cut_size(plan.seam_allowance).height
-          and cut.count == each.cuts_needed(plan.blocks, fabric.is_directional)
-      }
-    }
+// Whether there's one cut for each piece that uses this fabric, in the design's order, with that
+// piece's label and shape, its size with seam allowances, and its count for the whole quilt.
+spec fn are_cuts_of(cuts: [Cut], plan: Design, fabric: Fabric) -> Bool {
+  pieces = plan.pieces.filter(each => each.fabric == fabric.name)
+  cuts.size == pieces.size and every at, each in pieces {
+    cuts[at].label == each.label
+      and cuts[at].shape == each.shape
+      and cuts[at].width == each.cut_size(plan.seam_allowance).width
+      and cuts[at].height == each.cut_size(plan.seam_allowance).height
+      and cuts[at].count == each.cuts_needed(plan.blocks, fabric.is_directional)
   }
+}
 
-  claim result.size == plan.pieces.count(each => each.fabric == fabric.name)
+fn cuts_from(plan: Design, fabric: Fabric) -> List<Cut> {
+  claim are_cuts_of(result, plan, fabric)
 
   plan.pieces.filter(each => each.fabric == fabric.name).map(each => cut_for(each, plan, fabric))
 }

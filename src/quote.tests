@@ -35,6 +35,21 @@ test "a Friendship Star, worked out by hand" {
   expect yards_for(plan, Yards { length: yard / 2 }) == ["2", "2 1/2", "0"]
 }
 
+test "pieces that are alike each get their own cut, of their own shape" {
+  // With no seams, these differ in nothing but their shapes.
+  shapes = [Shape.square, :square, :half_square_triangle, :quarter_square_triangle]
+  plan = Design {
+    name: "Twins",
+    blocks: 3,
+    seam_allowance: 0,
+    fabrics: [fabric_of("stripe", true)],
+    pieces: shapes.map(shape => piece_of("stripe", shape, inch * 4, 1)),
+  }
+
+  expect for_design(plan, eighth_yard).fabrics[0].cuts
+    == shapes.map(shape => Cut { label: "A", shape, width: inch * 4, height: inch * 4, count: 3 })
+}
+
 fn one_square(width: Length) -> Design {
   pieces = [piece_of("red", :square, width, 1)]
   Design { name: "One", blocks: 1, fabrics: [fabric_of("red", false)], pieces }
