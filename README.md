@@ -52,7 +52,7 @@ Save a design, ask for its yardage at a shop that cuts quarter yards, and downlo
 It's proved, of every quote that's worked out from a design, that:
 - A square or a rectangle is cut at its finished size plus the seam allowance on each side. A triangle's square also has the allowance for its slanted seams, rounded up to an eighth.
 - No piece from a directional fabric is rotated.
-- No strip holds pieces wider in total than the usable width, or a piece that's longer than the strip.
+- No strip holds pieces wider in total than the usable width, and each is just as long as its longest piece.
 - Each piece has a cut of its own, with its label and shape, and its fabric's strips hold exactly as many as all the blocks need. A square yields two half-square triangles or four quarter-square ones, but only one of either in a one-way print.
 - The yardage is the fewest whole increments that cover the total length of the strips.
 

@@ -12,6 +12,12 @@ pub data Fabric is Json, Row { name: Name, usable_width: Length, is_directional:
 pub data Cut is Json { label: Name, shape: Shape, width: Side, height: Side, count: Size }
 
 pub fn Fabric.has_room_for(self, width: Eighths, height: Eighths) -> Bool {
+  // There's room just when some way that it may lie is narrow enough.
+  claim result == any is_rotated: Bool {
+    not (@is_directional and is_rotated)
+      and (if is_rotated { height } else { width }) <= @usable_width
+  }
+
   width <= @usable_width or (not @is_directional and height <= @usable_width)
 }
 

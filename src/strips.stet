@@ -17,9 +17,11 @@ pub fn total_length(strips: [Strip]) -> Eighths {
   Eighths(strips.sum(strip => Int(strip.length) * strip.copies))
 }
 
+// Whether a strip has room for its rectangles, and is just as long as the longest.
 pub spec fn fits(strip: Strip, usable_width: Eighths) -> Bool {
   width_of(strip.runs) <= Int(usable_width)
-    and every run in strip.runs { run.along <= strip.length }
+    and (every run in strip.runs { run.along <= strip.length })
+    and any run in strip.runs { run.count > 0 and run.along == strip.length }
 }
 
 spec fn width_of(runs: [Run]) -> Int { runs.sum(run => Int(run.across) * run.count) }
