@@ -56,6 +56,8 @@ It's proved, of every quote that's worked out from a design, that:
 - Each piece has a cut of its own, with its label and shape, and its fabric's strips hold exactly as many as all the blocks need. A square yields two half-square triangles or four quarter-square ones, but only one of either in a one-way print.
 - The yardage is the fewest whole increments that cover the total length of the strips.
 
+It's proved that a chart's rows list each fabric that they're given, and each of its strips, once. Every cell says what the quote does, under the right heading.
+
 It's proved that a length or a yardage is written exactly, and that one which is accepted is read exactly, with no rounding.
 
 It's also proved that every statement on the designs' tables is made for a request, and is given only the rows of that request's signed-in quilter. The compiler refuses any other way to those tables. The proof stops at the server library, which finds who is signed in and writes the SQL that picks out their rows.
@@ -64,7 +66,7 @@ These are only tested:
 - That no reply to another quilter, not even an id or a refusal, shows that a design exists. How long a reply takes isn't compared.
 - That a phone which has been signed out stays out, that a sign-in ends after 30 days, and that a 21st ends the least recently used.
 - That a design is saved whole and reads back the same, through crashes, retries and two devices saving at once.
-- That each way of writing a length is accepted, and turning a quote into JSON or a chart.
+- That each way of writing a length is accepted, and turning a quote into JSON, or a chart's rows into CSV.
 - That every design which can be saved gets a quote, up to the largest.
 
 The ranges of sizes and counts are checked at run time, and so is that each piece fits its fabric. The packing is tested against a plain first-fit model, and isn't always the shortest possible.

@@ -3,6 +3,11 @@ import ./layout { Fabric }
 import ./measure { Yards, inch, yard }
 import ./piece { Name, Piece }
 
+fn rows_of(plan: Design) -> List<Text> {
+  var sheet = sheet_for(quote.for_design(plan, Yards { length: yard / 8 }).fabrics)
+  csv.rows(sheet.take_text(), ',').map(row => row.join("|"))
+}
+
 fn chart_rows(name: Name, is_directional: Bool) -> List<Text> {
   plan = Design {
     name: "Rails",
@@ -27,8 +32,7 @@ fn chart_rows(name: Name, is_directional: Bool) -> List<Text> {
     ],
   }
 
-  var sheet = sheet_for(quote.for_design(plan, Yards { length: yard / 8 }).fabrics)
-  csv.rows(sheet.take_text(), ',').map(row => row.join("|"))
+  rows_of(plan)
 }
 
 test "a chart says what to buy, which strips to cut, and what to cut from each" {
@@ -46,6 +50,36 @@ test "a one-way print's chart rotates nothing, and keeps one triangle from each 
     "red|1/2 yd||||||||",
     "red||1|15 1/2 in|rail|4|3 1/2 in|15 1/2 in|no|",
     "red||||tip|4|2 7/8 in|2 7/8 in|no|cut on one diagonal and keep the half that points the right way",
+  ]
+}
+
+fn goose_rows(is_directional: Bool) -> List<Text> {
+  plan = Design {
+    name: "Flying Geese",
+    blocks: 9,
+    seam_allowance: inch * 3 / 8,
+    fabrics: [Fabric { name: "red", usable_width: inch * 24, is_directional }],
+    pieces: [
+      Piece {
+        label: "goose",
+        fabric: "red",
+        shape: :quarter_square_triangle,
+        width: inch * 6,
+        per_block: 1,
+      },
+    ],
+  }
+
+  rows_of(plan)[1..]
+}
+
+test "a quarter-square triangle's row gives its square, and says to cut both diagonals" {
+  // The seams add 3/4 and 3/4 × √2, which rounds up to 1 1/8. Nine geese take three squares.
+  expect goose_rows(false)
+    == ["red|1/4 yd||||||||", "red||1|7 7/8 in|goose|3|7 7/8 in|7 7/8 in|no|cut on both diagonals"]
+  expect goose_rows(true) == [
+    "red|3/4 yd||||||||",
+    "red||3|7 7/8 in|goose|3|7 7/8 in|7 7/8 in|no|cut on both diagonals and keep the quarter that points the right way",
   ]
 }
 
