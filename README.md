@@ -56,7 +56,7 @@ It's proved, of every quote that's worked out from a design, that:
 - Each piece has a cut of its own, with its label and shape, and its fabric's strips hold exactly as many as all the blocks need. A square yields two half-square triangles or four quarter-square ones, but only one of either in a one-way print.
 - The yardage is the fewest whole increments that cover the total length of the strips.
 
-It's proved that a chart's rows list each fabric that they're given, and each of its strips, once. Every cell says what the quote does, under the right heading.
+It's proved that a chart's rows list each fabric that they're given, and each of its strips, once. Every cell says what the quote does, under the right heading. So the strips that its text says to cut never come to more than it says to buy, and it never says to rotate a piece of a one-way print.
 
 It's proved that a length or a yardage is written exactly, and that one which is accepted is read exactly, with no rounding.
 

@@ -2,9 +2,10 @@
 part chart_reading
 
 import csv
+import ./design { Design }
 import ./measure { Eighths }
 import ./piece { Shape }
-import ./quote { FabricQuote }
+import ./quote { FabricQuote, Increment }
 import ./strips { Strip }
 
 const headings: List<Text> = [

@@ -86,3 +86,66 @@ spec fn lists_fabrics(rows: [Row], listed: [FabricQuote]) -> Bool {
     and lists_fabrics(rows[..start], listed[..listed.size - 1])
     and lists_fabric(rows[start..], last)
 }
+
+// A quilter who has nothing but the chart never runs out of fabric, or turns a one-way print.
+// Nothing calls this, but it's proved for every design.
+pub fn is_safe_to_follow(plan: Design, increment: Increment, at: Size) -> ProofOnly<Bool> {
+  require plan.problem() is none and at < plan.fabrics.size
+  claim result
+
+  quoted = quote.for_design(plan, increment).fabrics[at]
+  rows = rows_for_fabric(quoted)
+  proof strips_add_up(rows[1..], quoted.strips, quoted)
+  proof none_is_rotated(rows[1..], quoted.strips, quoted)
+  spec has_enough = length_cut(rows[1..]) <= eighths_in(cell(rows[0], "Buy"), per_unit: 36 * 8)
+  spec is_upright = every row in rows[1..] { cell(row, "Rotated") == "no" }
+  proof_only(has_enough and (is_upright or not plan.fabrics[at].is_directional))
+}
+
+// A blank cell is 0.
+spec fn eighths_in(text: [u8], per_unit: Int) -> Int {
+  measure.eighths_in(text[..max(text.size - 3, 0)], per_unit)
+}
+
+// How far along the bolt a quilter has got, once they've cut the strips that these rows say to.
+spec fn length_cut(rows: [Row]) -> Int {
+  rows.sum(row => {
+    value_of_digits(cell(row, "Strips to cut"), 10)
+      * eighths_in(cell(row, "Strip length"), per_unit: 8)
+  })
+}
+
+proof fn strips_add_up(rows: [Row], listed: [Strip], quoted: FabricQuote) {
+  require lists_strips(rows, listed, quoted), every strip in listed { strip.runs.size > 0 }
+  claim length_cut(rows) == listed.sum(strip => Int(strip.length) * strip.copies)
+
+  if listed.last() is some(last) {
+    start = rows.size - last.runs.size
+    strips_add_up(rows[..start], listed[..listed.size - 1], quoted)
+    strip_is_cut_once(rows[start..], last, quoted)
+  }
+}
+
+proof fn strip_is_cut_once(rows: [Row], strip: Strip, quoted: FabricQuote) {
+  require lists_strip(rows, strip, quoted), rows.size > 0
+  claim length_cut(rows) == Int(strip.length) * strip.copies
+
+  decimal_back(strip.copies)
+  prove says_what_to_cut(rows[0], strip, 0, quoted)
+  prove every row in rows[1..] { cell(row, "Strips to cut") == "" }
+  prove length_cut(rows[1..]) == 0
+  prove length_cut(rows[..1]) == Int(strip.length) * strip.copies
+}
+
+proof fn none_is_rotated(rows: [Row], listed: [Strip], quoted: FabricQuote) {
+  require lists_strips(rows, listed, quoted)
+  claim if every strip in listed {
+    every run in strip.runs { not run.is_rotated }
+  } {
+    every row in rows { cell(row, "Rotated") == "no" }
+  }
+
+  if listed.last() is some(last) {
+    none_is_rotated(rows[..rows.size - last.runs.size], listed[..listed.size - 1], quoted)
+  }
+}

@@ -50,6 +50,16 @@ pub spec fn spells(text: [u8], eighths: Int, per_unit: Int) -> Bool {
   below > 0 and (eighths - whole * per_unit) * below == above * per_unit
 }
 
+// The eighths of an inch that someone reads `text` as, or 0 if it isn't a length.
+pub spec fn eighths_in(text: [u8], per_unit: Int) -> Int {
+  claim every eighths: Int {
+    if spells(text, eighths, per_unit) { result == eighths }
+  }
+
+  (whole, above, below) = parts_of(text) else return 0
+  if below > 0 { whole * per_unit + above * per_unit / below } else { 0 }
+}
+
 // The whole part, numerator and denominator of "2", "2.5", "5/2" or "2 1/2".
 spec fn parts_of(text: [u8]) -> (Int, Int, Int)? {
   if text.cut('.') is (whole, some(places)) {
