@@ -1,5 +1,6 @@
 #!/usr/bin/env python3
-"""Sends the largest designs through the built program, and checks its charts against the spec."""
+"""Sends the largest designs and some everyday ones through the built program, and checks its charts
+and its yardage against the spec."""
 import csv
 import io
 import json
@@ -74,47 +75,125 @@ def largest_design(fabric_count, is_directional, widest):
     return {"name": longest_name(0), "blocks": 10_000, "fabrics": fabrics, "pieces": pieces}
 
 
-def amount(cell):
+def longest_design():
+    """Needs the most fabric that a design can, since each of its pieces takes a whole strip."""
+    design = largest_design(1, True, 1)
+    for piece in design["pieces"]:
+        piece.update(width=976, height=1000, per_block=10_000)
+    return {**design, "seam_allowance": 12}
+
+
+def everyday_design(rng, seam):
+    """Has every shape in both a plain fabric and a one-way print."""
+    fabrics = [
+        {"name": name, "usable_width": rng.randint(36 * 8, 60 * 8) / 8, "is_directional": name == "stripe"}
+        for name in ["plain", "stripe", "unused"]
+    ]
+    pieces = []
+    for shape in 2 * ["square", "rectangle", "half_square_triangle", "quarter_square_triangle"]:
+        for fabric in ["plain", "stripe"]:
+            piece = {"label": f"piece {len(pieces)}", "fabric": fabric, "shape": shape}
+            piece.update(width=rng.randint(1, 96) / 8, per_block=rng.randint(1, 9))
+            if shape == "rectangle":
+                piece["height"] = rng.randint(1, 90 * 8) / 8
+            pieces.append(piece)
+    rng.shuffle(pieces)
+    blocks = rng.randint(1, 50)
+    return {"name": "A", "blocks": blocks, "seam_allowance": seam, "fabrics": fabrics, "pieces": pieces}
+
+
+def number(text):
+    return sum(Fraction(part) for part in text.split())
+
+
+def amount(cell, unit):
     """Reads a cell such as "2 1/2 in"."""
-    return sum(Fraction(part) for part in cell.split()[:-1])
+    assert cell.endswith(f" {unit}"), cell
+    return number(cell.removesuffix(unit))
 
 
-def check_chart(design, text):
-    """Follows the chart as a quilter would."""
+def cut_size(piece, seam):
+    slanted_seams = {"half_square_triangle": 1, "quarter_square_triangle": 2}.get(piece["shape"], 0)
+    added = 2 * seam + math.ceil(slanted_seams * seam * math.sqrt(2) * 8) / 8
+    return piece["width"] + added, piece.get("height", piece["width"]) + added
+
+
+# The shape that each last step makes, and how many of them a quilter can use.
+LAST_STEPS = {
+    "cut on one diagonal": ("half_square_triangle", 2),
+    "cut on both diagonals": ("quarter_square_triangle", 4),
+    "cut on one diagonal and keep the half that points the right way": ("half_square_triangle", 1),
+    "cut on both diagonals and keep the quarter that points the right way": ("quarter_square_triangle", 1),
+}
+
+
+def follow_chart(design, text, increment):
+    """Follows the chart as a quilter would, and returns the yards bought of each fabric."""
     fabrics = {fabric["name"]: fabric for fabric in design["fabrics"]}
     pieces = {piece["label"]: piece for piece in design["pieces"]}
-    bought, used, made = {}, Counter(), Counter()
+    bought, used, made, per_cut = {}, Counter(), Counter(), {}
     for row in csv.DictReader(io.StringIO(text, newline="")):
         name = row["Fabric"]
         if row["Buy"]:
-            bought[name] = amount(row["Buy"])
+            assert name not in bought
+            bought[name] = amount(row["Buy"], "yd")
             continue
         if row["Strips to cut"]:
-            copies, length = int(row["Strips to cut"]), amount(row["Strip length"])
+            copies, length = int(row["Strips to cut"]), amount(row["Strip length"], "in")
             room = fabrics[name]["usable_width"]
             used[name] += copies * length
 
-        piece, count = pieces[row["Piece"]], int(row["Cuts per strip"])
-        across, along = amount(row["Across"]), amount(row["Along"])
-        size = (piece["width"] + 0.5, piece["height"] + 0.5)
-        if row["Rotated"] == "yes":
-            assert not fabrics[name]["is_directional"]
+        label, count = row["Piece"], int(row["Cuts per strip"])
+        piece, is_directional = pieces[label], fabrics[name]["is_directional"]
+        across, along = amount(row["Across"], "in"), amount(row["Along"], "in")
+        size = cut_size(piece, design.get("seam_allowance", 1 / 4))
+        if row["Rotated"] != "no":
+            assert row["Rotated"] == "yes" and not is_directional
             size = size[::-1]
         room -= across * count
         assert piece["fabric"] == name and (across, along) == size and along <= length and room >= 0
-        made[row["Piece"]] += copies * count
 
-    assert made == {label: each["per_block"] * design["blocks"] for label, each in pieces.items()}
-    assert bought == {name: Fraction(math.ceil(used[name] / 36 * 8), 8) for name in fabrics}
+        if row["Then"]:
+            shape, per_cut[label] = LAST_STEPS[row["Then"]]
+            assert shape == piece["shape"] and (per_cut[label] == 1) == is_directional
+        else:
+            assert piece["shape"] in ("square", "rectangle")
+            per_cut[label] = 1
+        made[label] += copies * count * per_cut[label]
+
+    for label, piece in pieces.items():
+        spare = made[label] - piece["per_block"] * design["blocks"]
+        assert 0 <= spare < per_cut[label], (piece, spare)
+    assert bought == {name: math.ceil(Fraction(used[name], 36) / increment) * increment for name in fabrics}
+    return bought
+
+
+def check_quote(design, path, increment):
+    bought = follow_chart(design, expect(200, "GET", f"{path}/chart.csv?increment={increment}"), increment)
+    quote = json.loads(expect(200, "GET", f"{path}/yardage?increment={increment}"))
+    assert {each["fabric"]: number(each["yards"]) for each in quote["fabrics"]} == bought
+
+
+def save(design):
+    return f"/designs/{json.loads(expect(201, 'POST', '/designs', design))['id']}"
+
+
+def try_everyday_designs():
+    rng = random.Random(2)
+    for seam in [0, 1 / 8, 1 / 4, 3 / 8, 1 / 2, 5 / 8, 1, 2]:
+        for increment in map(Fraction, ["1/8", "1/3", "1"]):
+            design = everyday_design(rng, seam)
+            path = save(design)
+            check_quote(design, path, increment)
+            expect(204, "DELETE", path)
 
 
 def try_design(design):
-    path = f"/designs/{json.loads(expect(201, 'POST', '/designs', design))['id']}"
+    path = save(design)
     design["pieces"].reverse()
     expect(200, "PUT", path, {"version": 1, "design": design})
     assert len(json.loads(expect(200, "GET", path))["design"]["pieces"]) == 500
-    expect(200, "GET", f"{path}/yardage")
-    check_chart(design, expect(200, "GET", f"{path}/chart.csv"))
+    check_quote(design, path, Fraction(1, 8))
     expect(200, "GET", f"{path}/chart.csv?fabric={urllib.parse.quote(longest_name(0), safe='')}")
     expect(204, "DELETE", path)
 
@@ -142,6 +221,8 @@ try:
     try_design(largest_design(1, False, 999))
     try_design(largest_design(1, False, 20))
     try_design(largest_design(100, True, 300))
+    try_design(longest_design())
+    try_everyday_designs()
     try_limits()
 finally:
     server.terminate()
