@@ -62,6 +62,8 @@ It's proved that a length or a yardage is written exactly, and that one which is
 
 It's also proved that every statement on the designs' tables is made for a request, and is given only the rows of that request's signed-in quilter. The compiler refuses any other way to those tables. The proof stops at the server library, which finds who is signed in and writes the SQL that picks out their rows.
 
+It's proved that a design is only ever saved over by a save that gives its latest version, and that a deleted one isn't brought back by such a save. That trusts the library to lock, load and store its rows.
+
 These are only tested:
 - That no reply to another quilter, not even an id or a refusal, shows that a design exists. How long a reply takes isn't compared.
 - That a phone which has been signed out stays out, that a sign-in ends after 30 days, and that a 21st ends the least recently used.

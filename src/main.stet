@@ -14,6 +14,7 @@ import server/tables
 import ./accounts
 import ./database
 import ./design_routes
+import ./saved
 
 // Only the library's sign-in can make a `SignedIn`, and it gives a handler just its own caller's.
 spec fn is_caller(quilter: Owner) -> Bool {
@@ -24,6 +25,9 @@ spec fn is_caller(quilter: Owner) -> Bool {
 // limit a statement to one quilter's rows, and package.stet rules out other ways to their tables.
 claim before tables.OfMember.readable(quilter, _) inside http.run_route { is_caller(quilter) }
 claim before tables.OfMember.writable(quilter, _) inside http.run_route { is_caller(quilter) }
+
+// So that no route saves a design except by the rules in src/saved.stet.
+claim never uses Db.write except [saved.update, saved.next_id]
 
 fn add_routes(edit router: http.Router<Text>) {
   accounts.add_routes(edit router)

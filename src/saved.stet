@@ -85,12 +85,40 @@ fn Group.is_valid(self) -> Bool {
   heading.to_design(@fabrics.values(), @pieces.values()).problem() is none
 }
 
-fn update(edit tx: Tx, quilter: Owner, id: Int, change: pure fn(edit Group) fails error.Error) {
+// A change is given the version that its device last saw, if it named one.
+fn keep_rules(edit group: Group, seen: Int?, change: pure fn(edit Group, Int?) fails error.Error) {
+  // Nothing is saved over a design except by a device that has seen its latest version.
+  claim if succeeds and (old group).heading is some(before) and group.heading is some(after) {
+    seen == before.version and after.version == before.version + 1
+  }
+
+  // A device that still has a deleted design can't bring it back.
+  claim if succeeds and (old group).heading is none and group.heading is some(after) {
+    seen is none and after.version == 1
+  }
+
+  change(edit group, seen)
+}
+
+fn update(
+  edit tx: Tx,
+  quilter: Owner,
+  id: Int,
+  seen: Int?,
+  change: pure fn(edit Group, Int?) fails error.Error,
+) {
   key = db_group.owned_tables(Designs.writable(quilter))
     .with_table(Fabrics.writable(quilter))
     .with_table(Pieces.writable(quilter))
     .key(["{id}"])
-  _ = db_group.update(edit tx, key, Group {}, Group.tables, Group.is_valid, change)
+  _ = db_group.update(
+    edit tx,
+    key,
+    Group {},
+    Group.tables,
+    Group.is_valid,
+    group => keep_rules(edit group, seen, change),
+  )
 }
 
 pub data Receipt is Json { id: Int, version: Int }
@@ -103,7 +131,11 @@ pub fn add(edit tx: Tx, quilter: Owner, plan: Design) -> Receipt {
   }
 
   id = next_id(edit tx, quilter)
-  update(edit tx, quilter, id, group => group = Group.of(plan, 1))
+  update(edit tx, quilter, id, seen: none, (group, seen) => {
+    if group.heading is not none or seen is not none { panic("a new id has no design yet") }
+    group = Group.of(plan, 1)
+  })
+
   Receipt { id, version: 1 }
 }
 
@@ -139,9 +171,9 @@ pub fn list(edit tx: Tx, quilter: Owner, wanted: db.PageRequest) -> Page<Summary
 // Saves `edited.design`, unless another device has saved since `edited.version` was read.
 pub fn revise(edit tx: Tx, quilter: Owner, id: Int, edited: Versioned) -> Receipt {
   edited.design.check("design.")
-  update(edit tx, quilter, id, group => {
+  update(edit tx, quilter, id, seen: edited.version, (group, seen) => {
     version = error.found(group.heading).version
-    if version != edited.version {
+    if seen != version {
       fail error.conflict("this design has changed since you read it", code: "stale_version")
     }
 
@@ -152,7 +184,7 @@ pub fn revise(edit tx: Tx, quilter: Owner, id: Int, edited: Versioned) -> Receip
 }
 
 pub fn remove(edit tx: Tx, quilter: Owner, id: Int) {
-  update(edit tx, quilter, id, group => {
+  update(edit tx, quilter, id, seen: none, (group, _) => {
     if group.heading is none { fail error.not_found() }
     group = Group {}
   })
