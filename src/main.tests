@@ -5,6 +5,7 @@ import sql
 import tasks
 import server/access_test { Customer }
 import server/db { Db, Schema }
+import server/request_search
 import server/scenarios {
   Reply, TestClient, anonymous, as_user, day, kill, move_clock, start, wait,
 }
@@ -395,6 +396,35 @@ test "the yardage is rounded up to the shop's increment" {
   })
 }
 
+test "a quote's JSON has each of its cuts and strips" {
+  with_server(() => {
+    ann = join("ann")
+    rails = plain.replace(`"square","width":"10"`, `"rectangle","width":"3 1/8","height":"21"`)
+    expected = """
+      \{"increment":"1/8","fabrics":[\{"fabric":"blue","is_directional":false,"yards":"5/8","strips_length":"20 5/8",
+      "cuts":[\{"label":"all","shape":"rectangle","width":"4 1/8","height":"22","count":9}],"strips":[
+      \{"length":"4 1/8","copies":4,"runs":[\{"cut":0,"across":"22","along":"4 1/8","is_rotated":true,"count":2}]},
+      \{"length":"4 1/8","copies":1,"runs":[\{"cut":0,"across":"22","along":"4 1/8","is_rotated":true,"count":1}]}]}]}
+      """
+    expect ann.get("/designs/{ann.post("/designs", rails).int_at("id")}/yardage").body
+      == expected.replace("\n", "")
+  })
+}
+
+test "a fabric's name is kept as it was sent, or refused if the database can't hold it" {
+  with_server(() => {
+    ann = join("ann")
+    for name in [" blue ", "1/2", "null", "a+b&c=%", "'); drop table piece; --", "a\r\nb"] {
+      sent = plain.replace(`"blue"`, json.quote(name))
+      path = "/designs/{ann.post("/designs", sent).int_at("id")}"
+      expect ann.get(path).text_at("design.fabrics.0.name") == name
+      expect ann.get("{path}/chart.csv?fabric={name.percent_encode()}").status() == 200
+    }
+
+    expect ann.post("/designs", plain.replace("blue", `bl\u0000ue`)).status() == 400
+  })
+}
+
 test "a cutting chart downloads for one fabric, or for them all" {
   with_server(() => {
     ann = join("ann")
@@ -438,4 +468,9 @@ test "each route keeps quilters apart" {
     // An increment is a length, so another quilter's id works there as any number would.
     :shared_input("GET /designs/:id/yardage", "increment"),
   ])
+}
+
+test "no run of requests makes the server panic or answer 500" (seed: request_search.Seed) {
+  set_time_limit(5m)
+  request_search.run(with_server, seed, set_up_quilter)
 }

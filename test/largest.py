@@ -51,6 +51,13 @@ def wait_until_ready():
     raise AssertionError("the server didn't start")
 
 
+def join(name):
+    """Makes the calls that follow as a new quilter."""
+    global token
+    login = {"name": name, "password": f"{name} sews at night"}
+    token = json.loads(expect(201, "POST", "/join", login))["token"]
+
+
 def longest_name(number):
     return f'n{number} "a/b",\n'.ljust(100, "🧵")
 
@@ -211,13 +218,26 @@ def try_limits():
     with ThreadPoolExecutor(4) as pool:
         assert Counter(pool.map(save_empty, range(4))) == {201: 2, 409: 2}
 
+    # Pages list each design once, oldest first.
+    ids, query = [], ""
+    while query is not None:
+        page = json.loads(expect(200, "GET", f"/designs{query}"))
+        ids += [each["id"] for each in page["items"]]
+        query = f"?after={urllib.parse.quote(page['next'])}" if page.get("next") else None
+    assert len(ids) == 1000 and ids == sorted(set(ids))
+
+    # Deleting one makes room for just one, and another quilter's room is their own.
+    expect(204, "DELETE", f"/designs/{ids[0]}")
+    assert [save_empty(0), save_empty(1)] == [201, 409]
+    join("bo")
+    assert save_empty(0) == 201
+
 
 with open("server.log", "w") as log:
     server = subprocess.Popen([os.environ["PROGRAM"]], stdout=log, stderr=log)
 try:
     wait_until_ready()
-    login = {"name": "ann", "password": "ann sews at night"}
-    token = json.loads(expect(201, "POST", "/join", login))["token"]
+    join("ann")
     try_design(largest_design(1, False, 999))
     try_design(largest_design(1, False, 20))
     try_design(largest_design(100, True, 300))
