@@ -331,6 +331,14 @@ test "another quilter can't tell that a design was saved" {
       () => ann.with_header("idempotency-key", "k").post("/designs", star_named("Star")),
     )
 
+    // He asks for her id while he has no design of his own there.
+    for path in ["/designs/1", "/designs/1/yardage", "/designs/1/chart.csv"] {
+      expect bo.get(path).status() == 404
+    }
+
+    expect bo.put("/designs/1", revision(1, plain)).status() == 404
+    expect bo.delete("/designs/1").status() == 404
+
     // His design has the same name and the same key as hers.
     added = bo.with_header("idempotency-key", "k").post("/designs", star_named("Star"))
     expect bo.put("/designs/{added.int_at("id")}", revision(1, plain)).status() == 200
@@ -460,11 +468,23 @@ fn set_up_quilter(name: Str) -> Customer {
   }
 }
 
+// Starts each quilter's ids at a number that goes by their initial. If all began at 1, asking for
+// another's design would only ever find the asker's own.
+fn with_distinct_ids(scene: fn()) {
+  start_counters: sql.Sql = """
+    create function start_counter() returns trigger language plpgsql as
+      'begin insert into design_counter values (new.id, 100 * ascii(new.name)); return new; end';
+    create trigger start_counter after insert on st_member
+      for each row execute function start_counter()
+    """
+  test_db.run(main, database.Migrations.steps, inserts: [start_counters], scene)
+}
+
 // This finds each route by itself, and fails if one quilter can see or change another's data, or if
 // a phone that's been signed out still can.
 test "each route keeps quilters apart" {
   set_time_limit(5m)
-  access_test.run(with_server, set_up_quilter, [
+  access_test.run(with_distinct_ids, set_up_quilter, [
     // An increment is a length, so another quilter's id works there as any number would.
     :shared_input("GET /designs/:id/yardage", "increment"),
   ])
