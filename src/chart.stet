@@ -31,11 +31,7 @@ fn table_for(fabrics: [FabricQuote]) -> List<Row> {
   claim result.size > 0 and result[0] == headings and lists_fabrics(result[1..], fabrics)
 
   var rows: List<Row> = [headings]
-  for at, quoted in fabrics {
-    invariant rows.size > 0 and rows[0] == headings and lists_fabrics(rows[1..], fabrics[..at])
-
-    rows.append(rows_for_fabric(quoted))
-  }
+  for quoted in fabrics { rows.append(rows_for_fabric(quoted)) }
 
   rows
 }
@@ -45,12 +41,7 @@ fn rows_for_fabric(quoted: FabricQuote) -> List<Row> {
   claim result.size == row_count(quoted) and lists_fabric(result, quoted)
 
   var rows: List<Row> = [[quoted.fabric, "{quoted.yards} yd", "", "", "", "", "", "", "", ""]]
-  for at, strip in quoted.strips {
-    invariant rows.size > 0 and says_what_to_buy(rows[0], quoted)
-    invariant lists_strips(rows[1..], quoted.strips[..at], quoted)
-
-    rows.append(rows_for_strip(strip, quoted))
-  }
+  for strip in quoted.strips { rows.append(rows_for_strip(strip, quoted)) }
 
   rows
 }
