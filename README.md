@@ -56,19 +56,18 @@ It's proved, of every quote that's worked out from a design, that:
 - Each piece has a cut of its own, with its label and shape, and its fabric's strips hold exactly as many as all the blocks need. A square yields two half-square triangles or four quarter-square ones, but only one of either in a one-way print.
 - The yardage is the fewest whole increments that cover the total length of the strips.
 
-It's proved that a chart's rows list each fabric that they're given, and each of its strips, once. Every cell says what the quote does, under the right heading. So the strips that its text says to cut never come to more than it says to buy, and it never says to rotate a piece of a one-way print.
-
-It's proved that a length or a yardage is written exactly, and that one which is accepted is read exactly, with no rounding.
-
-It's also proved that every statement on the designs' tables is made for a request, and is given only the rows of that request's signed-in quilter. The compiler refuses any other way to those tables. The proof stops at the server library, which finds who is signed in and writes the SQL that picks out their rows.
-
-It's proved that a design is only ever saved over by a save that gives its latest version, and that a deleted one isn't brought back by such a save. That trusts the library to lock, load and store its rows.
+It's also proved that:
+- A chart's rows list each fabric that they're given, and each of its strips, once. Every cell says what the quote does, under the right heading. So the strips that it says to cut never come to more than it says to buy, and it never says to rotate a piece of a one-way print. The proof stops where the rows are handed to the CSV library.
+- A length or a yardage is written exactly, and one that's accepted is read exactly, with no rounding.
+- Every route reads and writes designs only as a quilter who is signed in, and the compiler refuses any other way to their tables. The proof stops at the server library, which hands each route its own caller, and writes the SQL that picks out that quilter's rows. It doesn't cover migrations, or a route that keeps a caller or a design for a later request, which none does.
+- A design is only saved over by a save that gives its latest version, and such a save doesn't bring back a deleted one. That trusts the library to lock, load and store the rows.
 
 These are only tested:
-- That no reply to another quilter, not even an id or a refusal, shows that a design exists. How long a reply takes isn't compared.
-- That a phone which has been signed out stays out, that a sign-in ends after 30 days, and that a 21st ends the least recently used.
-- That a design is saved whole and reads back the same, through crashes, retries and two devices saving at once.
-- That each way of writing a length is accepted, and turning a quote into JSON, or a chart's rows into CSV.
-- That every design which can be saved gets a quote, up to the largest.
+- That another quilter really can't see or change a design, and that no reply to them, not even an id or a refusal, shows that it exists. How long a reply takes isn't compared.
+- That a phone which has been signed out stays out, on every copy of the server. That a sign-in ends after 30 days, and that a 21st ends the least recently used.
+- That a design is saved whole and reads back the same, through crashes, retries and two devices saving at once, and that its id is never used again.
+- That each way of writing a length is accepted.
+- That a route quotes the design, the increment and the fabric that were asked for, and turns the quote into JSON or CSV.
+- That every design which can be saved gets a quote, up to the largest. The proofs say nothing of a call that panics.
 
 The ranges of sizes and counts are checked at run time, and so is that each piece fits its fabric. The packing is tested against a plain first-fit model, and isn't always the shortest possible.
