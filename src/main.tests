@@ -492,5 +492,5 @@ test "each route keeps quilters apart" {
 
 test "no run of requests makes the server panic or answer 500" (seed: request_search.Seed) {
   set_time_limit(5m)
-  request_search.run(with_server, seed, set_up_quilter)
+  request_search.run(with_server, seed, set_up_quilter, requests: 100)
 }
