@@ -100,6 +100,32 @@ fn is_signed_in(device: TestClient) -> Bool {
   status == 200
 }
 
+fn sign_the_others_out(device: TestClient) {
+  listed = device.get("/sessions")
+  if listed.status() != 200 { return }
+  for at in 0..listed.int_at("sessions.size") {
+    if listed.json_at("sessions.{at}.is_current") == "false" {
+      _ = device.delete("/sessions/{listed.text_at("sessions.{at}.id")}")
+    }
+  }
+}
+
+// Does what README.md says to. The thief gets a turn after each request.
+fn shut_thief_out(name: Str, thiefs_turn: fn()) {
+  wait(1s)
+  laptop = as_user(name).with_login(anonymous().post("/login", login_of(name)))
+  thiefs_turn()
+  sign_the_others_out(laptop)
+}
+
+test "a thief who keeps signing the laptop out can still be shut out" {
+  with_server(() => {
+    phone = join("ann")
+    shut_thief_out("ann", () => sign_the_others_out(phone))
+    expect not is_signed_in(phone)
+  })
+}
+
 test "a sign-in ends after 30 days, whether or not it's used" {
   with_server(() => {
     (busy, idle) = (join("ann"), log_in_on_phone("ann"))
