@@ -112,7 +112,6 @@ fn sign_the_others_out(device: TestClient) {
 
 // Does what README.md says to. The thief gets a turn after each request.
 fn shut_thief_out(name: Str, thiefs_turn: fn()) {
-  wait(1s)
   laptop = as_user(name).with_login(anonymous().post("/login", login_of(name)))
   thiefs_turn()
   sign_the_others_out(laptop)
@@ -123,6 +122,35 @@ test "a thief who keeps signing the laptop out can still be shut out" {
     phone = join("ann")
     shut_thief_out("ann", () => sign_the_others_out(phone))
     expect not is_signed_in(phone)
+  })
+}
+
+type ThiefsMove = sign_others_out | guess_old_password | guess_at_login | save_design
+
+fn ThiefsMove.make(self, phone: TestClient) {
+  match self {
+    :sign_others_out => sign_the_others_out(phone)
+    :guess_old_password =>
+      _ = phone.post("/password", `{"old_password":"a guess","new_password":"a thief's choice"}`)
+    :guess_at_login => _ = anonymous().post("/login", `{"name":"ann","password":"a guess"}`)
+    :save_design => _ = phone.post("/designs", plain)
+  }
+}
+
+test "whatever a thief does with the phone, and whenever, the password wins the account back" {
+  set_time_limit(120s)
+  move = each(ThiefsMove.all)
+  with_server(() => {
+    phone = join("ann")
+    for _ in 0..6 { move.make(phone) }  // That's enough to set off the limits on guessing.
+    _ = simulate(only: [], () => {
+      tasks.all(() => shut_thief_out("ann", () => move.make(phone)), () => move.make(phone))
+    })
+
+    expect not is_signed_in(phone)
+    laptop = as_user("ann").with_login(anonymous().post("/login", login_of("ann")))
+    move.make(phone)
+    expect is_signed_in(laptop)
   })
 }
 
