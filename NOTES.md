@@ -13,7 +13,7 @@
 4. The strips hold every piece that my quilt needs.
 5. I'm never told to buy less than the total length of the strips.
 6. Nobody but me can see or change my designs.
-7. Once I've signed my lost phone out, it can't get back in without my password.
+7. With my password I can always sign my lost phone out, and then it can't get back in without my password.
 
 ## Other rules
 - A design is refused with 400 if two fabrics have exactly the same name, or a piece names a fabric that isn't listed.

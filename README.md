@@ -39,6 +39,7 @@ Save a design, ask for its yardage at a shop that cuts quarter yards, and downlo
 | `POST /logout` | Signs this device out |
 | `GET /sessions` | Lists your signed-in devices |
 | `DELETE /sessions/:id` | Signs one out, such as a lost phone |
+| `POST /logout-everywhere` | Takes a `name` and a `password`, and signs every device out. It needs no token, so it works even if whoever has the lost phone keeps signing you out |
 | `POST /password` | Takes `old_password` and `new_password`, signs every device out, and returns a new `token` |
 | `POST /designs` | Saves a design, and returns its `id` and `version` |
 | `GET /designs` | Lists yours, 100 at a time. Pass a page's `next` as `after` |
@@ -64,7 +65,7 @@ It's also proved that:
 
 These are only tested:
 - That another quilter really can't see or change a design, and that no reply to them, not even an id or a refusal, shows that it exists. How long a reply takes isn't compared.
-- That a phone which has been signed out stays out, on every copy of the server. That a sign-in ends after 30 days, and that a 21st ends the least recently used.
+- That a phone which has been signed out stays out, on every copy of the server, and that your password signs it out even while it's being used against you. That a sign-in ends after 30 days, and that a 21st ends the least recently used.
 - That a design is saved whole and reads back the same, through crashes, retries and two devices saving at once, and that its id is never used again.
 - That each way of writing a length is accepted.
 - That a route quotes the design, the increment and the fabric that were asked for, and turns the quote into JSON or CSV.

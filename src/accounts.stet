@@ -8,6 +8,7 @@ import server/http { Anyone, NoLimit, Request, Response, SignedIn }
 import server/members
 import server/members_sql
 import server/rules
+import server/session
 import server/verbs { Verbs }
 
 // A session records its kind of device, so that a quilter can tell which one is the lost phone.
@@ -22,6 +23,7 @@ pub fn add_routes(edit router: http.Router<Text>) {
   router.with(members.slow, group => {
     group.write("POST /join", join)
     group.write("POST /login", log_in)
+    group.write("POST /logout-everywhere", log_out_everywhere)
     group.write("POST /password", change_password)
   })
 }
@@ -39,6 +41,19 @@ fn join(_: Anyone<NoLimit>, request: Request) -> Response {
 fn log_in(_: Anyone<NoLimit>, request: Request) -> Response {
   login = members.login_in(request, "name")
   members.log_in(request, login, quilters, (_, member) => welcome(200, member.name))
+}
+
+// This takes the password and no session, since whoever has a lost phone can end any session before
+// it's used.
+fn log_out_everywhere(_: Anyone<NoLimit>, request: Request) {
+  login = members.login_in(request, "name")
+
+  // This reply is never sent. It carries the id in a header because the library hides its body.
+  accepted = members.log_in(request, login, quilters, (_, member) => {
+    welcome(200, member.name).header("x-quilter", member.id)
+  })
+
+  session.end_all(accepted.get_header("x-quilter") else panic("a login that's refused fails"))
 }
 
 data PasswordChange is Json { old_password: account.Password, new_password: account.Password }

@@ -37,6 +37,10 @@ fn join(name: Str) -> TestClient {
   as_user(name).with_login(anonymous().post("/join", login_of(name)))
 }
 
+fn log_in_on_laptop(name: Str) -> TestClient {
+  as_user(name).with_login(anonymous().post("/login", login_of(name)))
+}
+
 const iphone: Str = "Mozilla/5.0 (iPhone; CPU iPhone OS 17_0 like Mac OS X) AppleWebKit/605.1.15 (KHTML, like Gecko) Version/17.0 Mobile/15E148 Safari/604.1"
 
 fn log_in_on_phone(name: Str) -> TestClient {
@@ -110,17 +114,30 @@ fn sign_the_others_out(device: TestClient) {
   }
 }
 
-// Does what README.md says to. The thief gets a turn after each request.
-fn shut_thief_out(name: Str, thiefs_turn: fn()) {
-  laptop = as_user(name).with_login(anonymous().post("/login", login_of(name)))
-  thiefs_turn()
-  sign_the_others_out(laptop)
+fn log_out_everywhere(name: Str) {
+  expect anonymous().post("/logout-everywhere", login_of(name)).status() == 204
+}
+
+test "signing out everywhere needs the password, and ends just that quilter's sessions" {
+  with_server(() => {
+    ann = "ann@example.com"  // The library treats a name that's an address differently.
+    (laptop, phone, bo) = (join(ann), log_in_on_phone(ann), join("bo"))
+    guess = login_of(ann).replace("night", "noon")
+    expect bo.post("/logout-everywhere", guess).status() == 401 and is_signed_in(phone)
+
+    log_out_everywhere(ann)
+    expect not is_signed_in(laptop) and not is_signed_in(phone) and is_signed_in(bo)
+    expect log_in_on_phone(ann).get("/sessions").int_at("sessions.size") == 1
+  })
 }
 
 test "a thief who keeps signing the laptop out can still be shut out" {
   with_server(() => {
     phone = join("ann")
-    shut_thief_out("ann", () => sign_the_others_out(phone))
+    laptop = log_in_on_laptop("ann")
+    sign_the_others_out(phone)
+    expect not is_signed_in(laptop)
+    log_out_everywhere("ann")
     expect not is_signed_in(phone)
   })
 }
@@ -143,12 +160,9 @@ test "whatever a thief does with the phone, and whenever, the password wins the 
   with_server(() => {
     phone = join("ann")
     for _ in 0..6 { move.make(phone) }  // That's enough to set off the limits on guessing.
-    _ = simulate(only: [], () => {
-      tasks.all(() => shut_thief_out("ann", () => move.make(phone)), () => move.make(phone))
-    })
-
+    _ = simulate(only: [], () => tasks.all(() => log_out_everywhere("ann"), () => move.make(phone)))
     expect not is_signed_in(phone)
-    laptop = as_user("ann").with_login(anonymous().post("/login", login_of("ann")))
+    laptop = log_in_on_laptop("ann")
     move.make(phone)
     expect is_signed_in(laptop)
   })
@@ -274,6 +288,15 @@ test "whatever fails, a phone is out once the laptop has been told so" {
 
     // Otherwise the list tells the truth, so the quilter can see whether to try again.
     expect is_signed_in(phone) == (laptop.get("/sessions").int_at("sessions.size") == 2)
+  })
+}
+
+test "whatever fails, every device is out once signing out everywhere has succeeded" {
+  set_time_limit(120s)
+  with_server(() => {
+    phone = join("ann")
+    reply = simulate(() => anonymous().post("/logout-everywhere", login_of("ann")))
+    if reply.end is :status(204) { expect not is_signed_in(phone) }
   })
 }
 

@@ -9,6 +9,7 @@ import urllib.request
 from concurrent.futures import ThreadPoolExecutor
 
 PORTS = [int(os.environ["PORT"]), int(os.environ["PORT"]) + 1]
+LOGIN = {"name": "ann", "password": "ann sews at night"}
 
 
 def call(port, token, method, path, body=None):
@@ -37,7 +38,7 @@ def wait_until_ready(port):
 
 def sign_in(port, path):
     """Returns a function that makes calls as a new device."""
-    _, body = call(port, None, "POST", path, {"name": "ann", "password": "ann sews at night"})
+    _, body = call(port, None, "POST", path, LOGIN)
     token = json.loads(body)["token"]
     return lambda *request: call(port, token, *request)
 
@@ -69,6 +70,13 @@ def try_signing_out(laptop, phone):
     assert laptop("GET", "/designs/1")[0] == 200
 
 
+def try_signing_out_everywhere():
+    phone = sign_in(PORTS[1], "/login")
+    assert phone("GET", "/designs/1")[0] == 200
+    assert call(PORTS[0], None, "POST", "/logout-everywhere", LOGIN)[0] == 204
+    assert phone("GET", "/designs/1")[0] == 401
+
+
 servers = []
 try:
     for port in PORTS:
@@ -80,6 +88,7 @@ try:
     devices = [sign_in(PORTS[0], "/join"), sign_in(PORTS[1], "/login")]
     try_saving_at_once(devices)
     try_signing_out(*devices)
+    try_signing_out_everywhere()
 finally:
     for server in servers:
         server.terminate()
