@@ -19,8 +19,10 @@ from fractions import Fraction
 token = None
 
 
-def call(method, path, body=None):
+def call(method, path, body=None, key=None):
     headers = {"content-type": "application/json"}
+    if key:
+        headers["idempotency-key"] = key
     if token:
         headers["authorization"] = f"Bearer {token}"
     data = None if body is None else json.dumps(body).encode()
@@ -233,6 +235,37 @@ def try_limits():
     assert save_empty(0) == 201
 
 
+def try_endless_changes():
+    """A change's key is kept for a day, even if its design isn't."""
+    join("cy")
+    design, began = {"name": "A", "blocks": 1, "fabrics": [], "pieces": []}, time.monotonic()
+
+    def add(n):
+        return call("POST", "/designs", design, f"add {n}")[0]
+
+    def revise(n, version=1):
+        return call("PUT", f"/designs/{n}", {"version": version, "design": design}, f"revise {n} {version}")[0]
+
+    def delete(n):
+        return call("DELETE", f"/designs/{n}", key=f"delete {n}")[0]
+
+    # A quilter can bring in a full library, revise all of it and clear it out, without a pause.
+    for change, status in [(add, 201), (revise, 200), (delete, 204)]:
+        assert Counter(map(change, range(1, 1001))) == {status: 1000}
+
+    assert add(1001) == 201
+    version = 1
+    while (status := revise(1001, version)) == 200:
+        assert 3001 + version <= 5000 + (time.monotonic() - began), "one quilter can fill the database"
+        version += 1
+    assert status == 429
+
+    # They can still read at the fabric counter, and nobody else is held up.
+    assert json.loads(expect(200, "GET", "/designs/1001"))["version"] == version
+    join("di")
+    assert add(1) == 201
+
+
 with open("server.log", "w") as log:
     server = subprocess.Popen([os.environ["PROGRAM"]], stdout=log, stderr=log)
 try:
@@ -244,6 +277,7 @@ try:
     try_design(longest_design())
     try_everyday_designs()
     try_limits()
+    try_endless_changes()
 finally:
     server.terminate()
     server.wait()
