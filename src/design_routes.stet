@@ -3,6 +3,7 @@ import error
 import server/db { Page, Tx }
 import server/http { Created, SignedIn }
 import server/owned
+import server/rate
 import server/sheets
 import server/verbs { Verbs }
 import ./chart
@@ -26,6 +27,21 @@ pub fn add_routes(edit router: http.Router<Text>) {
 }
 
 type Quilter = SignedIn<Text>
+
+// A change's idempotency key is kept for a day, and only this limits how many a quilter has. The
+// burst is enough to add, revise and delete as many designs as they can keep.
+const changes = rate.Rate { name: "changes", n: 1, per: 1s, burst: 5_000 }
+
+// A quilter who isn't making changes too fast.
+check Editor { quilter: Quilter }
+
+Editor is verbs.Caller<Text> {
+  checks = ["rate"]
+  fn enter(by: Quilter, _request: http.Request) { rate.enforce(changes, by.id) }
+  fn admit(take by: Quilter, _given: (), edit _tx: verbs.NoDatabase) -> Editor {
+    Editor { quilter: by }
+  }
+}
 
 fn list_designs(quilter: Quilter, edit tx: Tx, wanted: owned.Wanted<100>) -> Page<saved.Summary> {
   saved.list(edit tx, quilter.owner(), wanted.page())

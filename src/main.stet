@@ -26,6 +26,11 @@ spec fn is_caller(quilter: Owner) -> Bool {
 claim before tables.OfMember.readable(quilter, _) inside http.run_route { is_caller(quilter) }
 claim before tables.OfMember.writable(quilter, _) inside http.run_route { is_caller(quilter) }
 
+// Only a route that takes an `Editor` changes designs, so none escapes that caller's rate limit.
+claim before tables.OfMember.writable(_, _) inside http.run_route {
+  design_routes.Editor.admit returned _
+}
+
 // So that no route saves a design except by the rules in src/saved.stet.
 claim never uses Db.write except [saved.update, saved.next_id]
 
