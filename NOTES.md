@@ -22,8 +22,9 @@
 - Triangles share a square only with others of the same piece.
 - A design has at most 100 fabrics and 500 pieces, 10,000 blocks, and 10,000 of a piece in a block. A size or a usable width is at most 1,000 inches, a seam allowance 12 inches, an increment 10 yards, and a name 100 characters.
 - A quilter can keep 1,000 designs, and gets 409 for one more.
+- A quilter can add, revise or delete designs 5,000 times in a rush, and then once a second, and gets 429 for more. Each copy of the server counts for itself. Reading and signing out aren't limited.
 - Each quilter's designs are numbered from 1, and a deleted design's id is never used again. A quilter who joined while all ids came from one sequence keeps theirs, and goes on from the next million.
 - Another quilter's design or session gets 404, as one that doesn't exist does.
 - A password has at least 8 characters, and can't be a well-known one. There's no way to reset a forgotten one, since the service sends no mail.
 - A sign-in lasts 30 days, however much it's used. A quilter can have 20, and one more ends the least recently used, to within a minute.
-- A save that's repeated with the same `idempotency-key` header gets the first reply, and isn't made twice.
+- A save that's repeated with the same `idempotency-key` header within a day gets the first reply, and isn't made twice. After that it's a new save.

@@ -51,16 +51,16 @@ fn show_design(quilter: Quilter, edit tx: Tx, id: Int) -> saved.Versioned {
   saved.find(edit tx, quilter.owner(), id)
 }
 
-fn add_design(quilter: Quilter, edit tx: Tx, plan: Design) -> Created<saved.Receipt> {
-  Created(saved.add(edit tx, quilter.owner(), plan))
+fn add_design(editor: Editor, edit tx: Tx, plan: Design) -> Created<saved.Receipt> {
+  Created(saved.add(edit tx, editor.quilter.owner(), plan))
 }
 
-fn revise_design(quilter: Quilter, edit tx: Tx, id: Int, edited: saved.Versioned) -> saved.Receipt {
-  saved.revise(edit tx, quilter.owner(), id, edited)
+fn revise_design(editor: Editor, edit tx: Tx, id: Int, edited: saved.Versioned) -> saved.Receipt {
+  saved.revise(edit tx, editor.quilter.owner(), id, edited)
 }
 
-fn remove_design(quilter: Quilter, edit tx: Tx, id: Int) {
-  saved.remove(edit tx, quilter.owner(), id)
+fn remove_design(editor: Editor, edit tx: Tx, id: Int) {
+  saved.remove(edit tx, editor.quilter.owner(), id)
 }
 
 // The increment isn't saved with a design, since it changes from shop to shop.

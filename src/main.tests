@@ -265,6 +265,17 @@ test "a retry doesn't save a design twice, even if a reply is lost" {
   })
 }
 
+test "a save's key lasts a day" {
+  with_server(() => {
+    ann = join("ann").with_header("idempotency-key", "k")
+    path = save_star(ann)
+    move_clock(day - 1m)
+    expect save_star(ann) == path
+    move_clock(2m)
+    expect save_star(ann) != path
+  })
+}
+
 test "a phone that's been signed out can't repeat a save, or set a password" {
   with_server(() => {
     (laptop, phone) = (join("ann"), log_in_on_phone("ann").with_header("idempotency-key", "k"))
