@@ -5,6 +5,11 @@ test "inches are read as decimals, fractions or mixed numbers" {
   expect Eighths.read("0.125") == Eighths(1) and Eighths.read("40") == Eighths(320)
 }
 
+test "a decimal may have as many places as a database prints" {
+  expect Yards.read("0.25000000000000000000") == Yards { length: yard / 4 }
+  expect Eighths.read("2.50000000000000000000") == Eighths(20)
+}
+
 test "a length that isn't whole eighths is refused, and not rounded" {
   expect Eighths.read(each("2.1", "1/3", "1/16", "0.1250001")) is none
 }
