@@ -38,6 +38,24 @@ test "what's written reads back" (count: u32) {
   expect Yards.read("{Yards { length }}") == Yards { length }
 }
 
+// The claims would let a reader refuse everything.
+test "any length is accepted in each of its forms, however it's padded or scaled" (
+  count: u32,
+  zeros: u8,
+  factor: u16,
+) {
+  (whole, rest, padding) = (Int(count) / 8, Int(count) % 8, "0".repeat(Int(zeros)))
+  scale = Int(factor) + 1
+  for text in [
+    "{padding}{whole}.{(rest * 125).zero_pad(3)}{padding}",
+    "{padding}{Int(count) * scale}/{padding}{8 * scale}",
+    "{whole} {rest * scale}/{8 * scale}",
+  ] {
+    expect Eighths.read(text) == Eighths(count)
+    expect Yards.read(text) == Yards { length: Eighths(count) * 36 }
+  }
+}
+
 test "JSON may have inches as a number or as text, and is sent text" {
   expect json.decode<List<Eighths>>(`[2.5, "2 1/2", 3]`) == [Eighths(20), Eighths(20), Eighths(24)]
   expect json.encode([Eighths(20), Eighths(24)]) == `["2 1/2","3"]`
