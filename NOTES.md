@@ -17,6 +17,7 @@
 
 ## Other rules
 - A design is refused with 400 if two fabrics have exactly the same name, or a piece names a fabric that isn't listed.
+- A length is written as `2`, `2.5`, `5/2` or `2 1/2`. Other forms, such as `.5`, `2-1/2` and `4E+1`, get 400.
 - A fabric that no piece uses is quoted at 0 yards.
 - Pieces lie as they're drawn, unless a layout that rotates some is shorter, or one only fits when it's rotated. So a long border in a plain fabric is cut along the bolt.
 - Triangles share a square only with others of the same piece.

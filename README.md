@@ -68,7 +68,7 @@ These are only tested:
 - That a phone which has been signed out stays out, on every copy of the server, and that your password signs it out even while it's being used against you. That a sign-in ends after 30 days, and that a 21st ends the least recently used.
 - That a design is saved whole and reads back the same, through crashes, retries and two devices saving at once, and that its id is never used again.
 - That a quilter who makes changes without end is slowed down. It's proved that every route which changes designs takes the caller that has this limit.
-- That each way of writing a length is accepted.
+- That every length is accepted as a decimal, a fraction or a mixed number.
 - That a route quotes the design, the increment and the fabric that were asked for, and turns the quote into JSON or CSV.
 - That every design which can be saved gets a quote, up to the largest. The proofs say nothing of a call that panics.
 

@@ -112,17 +112,15 @@ type MixedNumber { whole: Int = 0, numerator: Int = 0, denominator: Int = 1 } wh
 
 fn read_mixed_number(text: Str) -> MixedNumber? {
   claim if result is some(number) {
-    parts_of(text) == (number.whole, number.numerator, number.denominator)
+    parts_of(text) is some((whole, above, below))
+      and whole == number.whole
+      and below > 0
+      and above * number.denominator == number.numerator * below
   }
 
   if text.cut('.') is (whole, some(places)) {
-    var denominator = 1
-    for _ in places.bytes { denominator = try denominator.checked_mul(10) }
-    return MixedNumber {
-      whole: try read_digits(whole),
-      numerator: try read_digits(places),
-      denominator,
-    }
+    (numerator, denominator) = try read_places(places)
+    return MixedNumber { whole: try read_digits(whole), numerator, denominator }
   }
 
   (before, some(below)) = text.cut('/') else return MixedNumber { whole: try read_digits(text) }
@@ -136,6 +134,30 @@ fn read_mixed_number(text: Str) -> MixedNumber? {
     }
     (above, none) => MixedNumber { numerator: try read_digits(above), denominator }
   }
+}
+
+// Reads what follows a decimal point, as a numerator and a denominator.
+fn read_places(places: Str) -> (Int, Int)? {
+  claim if result is some((numerator, denominator)) {
+    denominator > 0
+      and number_of(places) is some(above)
+      and above * denominator == numerator * Int(10).power(places.size)
+  }
+
+  // Trailing zeros change nothing, and there may be more of them than an Int has room for.
+  var digits = places
+  while digits.size > 1 and digits.ends_with("0") {
+    invariant if number_of(digits) is some(short) {
+      number_of(places) is some(long)
+        and long * Int(10).power(digits.size) == short * Int(10).power(places.size)
+    }
+
+    digits = digits[..digits.size - 1]
+  }
+
+  var denominator = 1
+  for _ in digits.bytes { denominator = try denominator.checked_mul(10) }
+  (try read_digits(digits), denominator)
 }
 
 fn read_digits(text: Str) -> Int? { Int.of(try text.to_u64()) }
