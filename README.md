@@ -61,7 +61,7 @@ It's also proved that:
 - A chart's rows list each fabric that they're given, and each of its strips, once. Every cell says what the quote does, under the right heading. So the strips that it says to cut never come to more than it says to buy, and it never says to rotate a piece of a one-way print. The proof stops where the rows are handed to the CSV library.
 - A length or a yardage is written exactly, and one that's accepted is read exactly, with no rounding.
 - Every route reads and writes designs only as a quilter who is signed in, and the compiler refuses any other way to their tables. The proof stops at the server library, which hands each route its own caller, and writes the SQL that picks out that quilter's rows. It doesn't cover migrations, or a route that keeps a caller or a design for a later request, which none does.
-- A design is only saved over by a save that gives its latest version, and such a save doesn't bring back a deleted one. That trusts the library to lock, load and store the rows.
+- A design is only saved over by a save that gives its latest version, and such a save doesn't bring back a deleted one. That trusts the library to lock, load and store the rows, and the route to pass on the version that was sent. Deleting needs no version.
 
 These are only tested:
 - That another quilter really can't see or change a design, and that no reply to them, not even an id or a refusal, shows that it exists. How long a reply takes isn't compared.

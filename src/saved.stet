@@ -170,6 +170,9 @@ pub fn list(edit tx: Tx, quilter: Owner, wanted: db.PageRequest) -> Page<Summary
 
 // Saves `edited.design`, unless another device has saved since `edited.version` was read.
 pub fn revise(edit tx: Tx, quilter: Owner, id: Int, edited: Versioned) -> Receipt {
+  // `keep_rules` is given the version that this device sent, and not one that was looked up for it.
+  claim before keep_rules(_, seen, _) { seen == edited.version }
+
   edited.design.check("design.")
   update(edit tx, quilter, id, seen: edited.version, (group, seen) => {
     version = error.found(group.heading).version
