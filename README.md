@@ -58,6 +58,7 @@ It's proved, of every quote that's worked out from a design, that:
 - The yardage is the fewest whole increments that cover the total length of the strips.
 
 It's also proved that:
+- Working out a quote always ends and never panics, for any design that's accepted, up to the largest.
 - A chart's rows list each fabric that they're given, and each of its strips, once. Every cell says what the quote does, under the right heading. So the strips that it says to cut never come to more than it says to buy, and it never says to rotate a piece of a one-way print. The proof stops where the rows are handed to the CSV library.
 - A length or a yardage is written exactly, and one that's accepted is read exactly, with no rounding.
 - Every route reads and writes designs only as a quilter who is signed in, and the compiler refuses any other way to their tables. The proof stops at the server library, which hands each route its own caller, and writes the SQL that picks out that quilter's rows. It doesn't cover migrations, or a route that keeps a caller or a design for a later request, which none does.
@@ -70,6 +71,6 @@ These are only tested:
 - That a quilter who makes changes without end is slowed down. It's proved that every route which changes designs takes the caller that has this limit.
 - That every length is accepted as a decimal, a fraction or a mixed number.
 - That a route quotes the design, the increment and the fabric that were asked for, and turns the quote into JSON or CSV.
-- That every design which can be saved gets a quote, up to the largest. The proofs say nothing of a call that panics.
+- That the largest designs' quotes and charts come within a request's time and memory, and that writing one out doesn't panic.
 
 The ranges of sizes and counts are checked at run time, and so is that each piece fits its fabric. The packing is tested against a plain first-fit model, and isn't always the shortest possible.

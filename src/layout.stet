@@ -45,10 +45,23 @@ pub spec fn is_sound(layout: [Strip], cuts: [Cut], fabric: Fabric) -> Bool {
 // always wins, so each is tried.
 type Policy = as_drawn | long_side_across | short_side_across | best_alone
 
+// A design's limits keep its cuts within these, and so keep every length inside an Int.
+const max_side = 10_000
+const max_count = 100_000_000
+
+spec fn is_bounded(cuts: [Cut]) -> Bool {
+  cuts.size <= 500 and every cut in cuts {
+    Int(cut.width) <= max_side and Int(cut.height) <= max_side and cut.count <= max_count
+  }
+}
+
 // A tie goes to the layout that's as drawn.
 pub fn lay_out(cuts: [Cut], fabric: Fabric) -> List<Strip> {
   require every cut in cuts { fabric.has_room_for(cut.width, cut.height) }
+  proved require is_bounded(cuts)
+  claim never panics
   claim is_sound(result, cuts, fabric)
+  claim strips.length_of(result) <= cuts.size * max_side * max_count
 
   var best = lay_out_by(:as_drawn, cuts, fabric)
   if fabric.is_directional { return best }
@@ -61,7 +74,11 @@ pub fn lay_out(cuts: [Cut], fabric: Fabric) -> List<Strip> {
 }
 
 fn lay_out_by(policy: Policy, cuts: [Cut], fabric: Fabric) -> List<Strip> {
+  proved require is_bounded(cuts)
+    and every cut in cuts { fabric.has_room_for(cut.width, cut.height) }
+  claim never panics
   claim is_sound(result, cuts, fabric)
+  claim strips.length_of(result) <= cuts.size * max_side * max_count
 
   var wanted = List<Run>()
   for at, cut in cuts {
@@ -72,6 +89,9 @@ fn lay_out_by(policy: Policy, cuts: [Cut], fabric: Fabric) -> List<Strip> {
     invariant every i: Int {
       strips.count_in_runs(wanted, i) == if 0 <= i < at { cuts[i].count } else { 0 }
     }
+
+    invariant every run in wanted { run.across <= fabric.usable_width }
+    invariant strips.end_to_end(wanted) <= at * max_side * max_count
 
     is_rotated = should_rotate(policy, cut, fabric)
     (across, along) = if is_rotated { (cut.height, cut.width) } else { (cut.width, cut.height) }

@@ -23,6 +23,11 @@ pub data FabricQuote {
 
 pub fn for_design(plan: Design, increment: Increment) -> Quote {
   require plan.problem() is none
+
+  // Every design that can be saved gets a quote.
+  claim never panics
+  claim terminates
+
   claim result.increment == increment and result.fabrics.size == plan.fabrics.size
   claim every at, quoted in result.fabrics {
     spec fabric = plan.fabrics[at]

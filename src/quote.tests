@@ -60,7 +60,6 @@ test "an exact fit isn't rounded up, and an eighth of an inch more is" {
   expect yards_for(one_square(inch * 4 + 1)) == ["1/4"]
 }
 
-// The claims say nothing of a call that panics, so this tries designs of any size.
 test "any design that can be saved is quoted enough to cover its finished pieces" (
   blocks: Count,
   seam_allowance: piece.SeamAllowance,

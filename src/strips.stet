@@ -11,8 +11,17 @@ pub data Run is Json { cut: Size, across: Side, along: Side, is_rotated: Bool, c
 // once, with the number of `copies` to cut.
 pub data Strip is Json { length: Side, copies: Size, runs: List<Run> }
 
+pub spec fn length_of(strips: [Strip]) -> Int {
+  strips.sum(strip => Int(strip.length) * strip.copies)
+}
+
+// The length that these rectangles would take if each had a strip to itself.
+pub spec fn end_to_end(runs: [Run]) -> Int { runs.sum(run => Int(run.along) * run.count) }
+
 pub fn total_length(strips: [Strip]) -> Eighths {
-  claim Int(result) == strips.sum(strip => Int(strip.length) * strip.copies)
+  proved require length_of(strips) <= Int.max_value()
+  claim never panics
+  claim Int(result) == length_of(strips)
 
   Eighths(strips.sum(strip => Int(strip.length) * strip.copies))
 }
@@ -48,7 +57,10 @@ pub spec fn all_come_from(runs: [Run], source: [Run]) -> Bool {
 // The longest rectangles go first, and shorter ones fill the room that's left beside them.
 pub fn pack(wanted: [Run], usable_width: Side) -> List<Strip> {
   require every run in wanted { run.across <= usable_width }
+  claim never panics
+  claim terminates
   claim every strip in result { fits(strip, usable_width) }
+  claim length_of(result) <= end_to_end(wanted)
 
   // The strips hold just what was wanted, lying the way that it was given.
   claim every cut: Int { count_in_strips(result, cut) == count_in_runs(wanted, cut) }
@@ -61,6 +73,8 @@ pub fn pack(wanted: [Run], usable_width: Side) -> List<Strip> {
     }
 
     invariant all_come_from(left, wanted)
+    invariant length_of(strips) + end_to_end(left) <= end_to_end(wanted)
+    decreases end_to_end(left)
 
     strips.push(take_strip(edit left, usable_width))
   }
@@ -70,7 +84,11 @@ pub fn pack(wanted: [Run], usable_width: Side) -> List<Strip> {
 
 // Fills one strip, and repeats it for as long as there's enough left of everything in it.
 fn take_strip(edit left: List<Run>, usable_width: Side) -> Strip {
-  claim fits(result, usable_width)
+  proved require every run in left { run.across <= usable_width }
+  proved require any run in left { run.count > 0 }
+  claim never panics
+  claim fits(result, usable_width) and result.copies > 0
+  claim end_to_end(left) + Int(result.length) * result.copies <= end_to_end(old left)
   claim all_come_from(result.runs, old left) and all_come_from(left, old left)
   claim every cut: Int {
     count_in_runs(left, cut) + result.copies * count_in_runs(result.runs, cut)
@@ -86,12 +104,17 @@ fn take_strip(edit left: List<Run>, usable_width: Side) -> Strip {
   left = without_rows(left, row, copies)
   runs = row.filter(run => run.count > 0)
   longest = runs.max_by(run => run.along) else panic("any one rectangle fits in an empty strip")
+  prove Int(longest.along) <= Int(longest.along) * longest.count <= end_to_end(row)
+  prove Int(longest.along) * copies <= copies * end_to_end(row)
   Strip { length: longest.along, copies, runs }
 }
 
 fn without_rows(left: [Run], row: [Run], copies: Size) -> List<Run> {
   proved require row.size == left.size and every at, run in row { is_alike(run, left[at]) }
+  proved require every at, run in row { copies * run.count <= left[at].count }
+  claim never panics
   claim all_come_from(result, left)
+  claim end_to_end(result) + copies * end_to_end(row) == end_to_end(left)
   claim every cut: Int {
     count_in_runs(result, cut) + copies * count_in_runs(row, cut) == count_in_runs(left, cut)
   }
@@ -102,6 +125,8 @@ fn without_rows(left: [Run], row: [Run], copies: Size) -> List<Run> {
       count_in_runs(rest, cut) + copies * count_in_runs(row[..at], cut)
         == count_in_runs(left[..at], cut)
     }
+
+    invariant end_to_end(rest) + copies * end_to_end(row[..at]) == end_to_end(left[..at])
 
     rest.push(Run { ..run, count: run.count - copies * row[at].count })
   }
@@ -114,6 +139,9 @@ fn fill_row(left: [Run], usable_width: Side) -> List<Run> {
   claim result.size == left.size
   claim every at, run in result { is_alike(run, left[at]) and run.count <= left[at].count }
   claim width_of(result) <= Int(usable_width)
+  claim if any run in left { run.count > 0 and run.across <= usable_width } {
+    any run in result { run.count > 0 }
+  }
 
   var row = List<Run>(), room: Eighths = usable_width
   for run in left {
