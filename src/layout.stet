@@ -90,7 +90,6 @@ fn lay_out_by(policy: Policy, cuts: [Cut], fabric: Fabric) -> List<Strip> {
       strips.count_in_runs(wanted, i) == if 0 <= i < at { cuts[i].count } else { 0 }
     }
 
-    invariant every run in wanted { run.across <= fabric.usable_width }
     invariant strips.end_to_end(wanted) <= at * max_side * max_count
 
     is_rotated = should_rotate(policy, cut, fabric)

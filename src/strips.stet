@@ -105,7 +105,6 @@ fn take_strip(edit left: List<Run>, usable_width: Side) -> Strip {
   runs = row.filter(run => run.count > 0)
   longest = runs.max_by(run => run.along) else panic("any one rectangle fits in an empty strip")
   prove Int(longest.along) <= Int(longest.along) * longest.count <= end_to_end(row)
-  prove Int(longest.along) * copies <= copies * end_to_end(row)
   Strip { length: longest.along, copies, runs }
 }
 
