@@ -17,7 +17,7 @@ const headings: List<Text> = [
 type Row = List<Text>
 
 pub fn sheet_for(fabrics: [FabricQuote]) -> csv.Writer {
-  // The sheet is given each row once, in order, and nothing else.
+  // `write_row` is given each row once, in order, and no others.
   spec rows = table_for(fabrics)
   claim before csv.Writer.write_row(_, cells) { rows.get(csv.Writer.write_row.calls.size) == cells }
   claim csv.Writer.write_row.calls.size == rows.size
