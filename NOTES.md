@@ -5,6 +5,9 @@
 - **Triangles in a one-way print.** The triangles that come from one square point different ways, and a design doesn't say which way each should point. So that none has to be rotated, each gets a square of its own, which can buy more fabric than a careful cutter needs.
 - **A piece that's wider than its fabric,** such as a long border in a one-way print, is refused when the design is saved. Should it be joined from shorter pieces instead?
 - **No spare fabric is added** for shrinkage or for squaring up, since the spec gives none.
+- **Room beside a long piece.** A strip holds one row of pieces, as the spec describes, so short pieces beside a long border leave most of that room unused. On a 40 inch fabric, four borders of 4 by 90 inches and 600 two-inch squares are quoted 5 1/8 yards, where stacking squares beside the borders would take 4. Should the chart stack them?
+- **Deleting needs no version, and can't be undone.** So a phone can delete a design that the laptop has just revised, and whoever finds a lost phone can delete them all until it's signed out. Should a delete give a version, or be kept for a while?
+- **Anyone may join,** 600 times an hour from one address, and each quilter can store about 400 MB. Guessing one quilter's password is slowed down, but an address can try about ten different names a second. Should joining need an invitation, or an address be shut out after many wrong passwords?
 
 ## Rules that must always hold
 1. Every piece I cut is its finished size plus the seam allowance on each side, in exact eighths of an inch.
