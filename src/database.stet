@@ -69,5 +69,9 @@ pub Migrations is db.Schema {
         drop sequence design_id_seq
         """,
     ).block_rollback(),
+
+    // A quilt is small, and is only read or saved whole. An older build would leave it out of a
+    // quote, and so say to buy too little.
+    db.step("add_design_quilt", "alter table design add column quilt jsonb").block_rollback(),
   ]
 }

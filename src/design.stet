@@ -4,6 +4,7 @@ import json { Json }
 import ./layout { Fabric }
 import ./measure { inch }
 import ./piece { Count, Name, Piece, SeamAllowance }
+import ./quilt { Quilt }
 
 type Fabrics = List<Fabric> where it.size <= 100, "must have at most 100 fabrics"
 type Pieces = List<Piece> where it.size <= 500, "must have at most 500 pieces"
@@ -15,6 +16,7 @@ pub data Design is Json {
   seam_allowance: SeamAllowance = inch / 4,
   fabrics: Fabrics,
   pieces: Pieces,
+  quilt: Quilt? = none,
 }
 
 // Each holds the position of the fabric or the piece that's at fault.

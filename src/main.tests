@@ -538,6 +538,49 @@ test "a cutting chart downloads for one fabric, or for them all" {
   })
 }
 
+fn with_quilt(design_json: Str, quilt_json: Str) -> Text {
+  "{design_json[..design_json.size - 1]},\"quilt\":{quilt_json}}"
+}
+
+test "a quilt is saved, revised and removed with its design" {
+  with_server(() => {
+    ann = join("ann")
+    first = with_quilt(plain, `{"width":"30","height":"30 1/8"}`)
+    path = "/designs/{ann.post("/designs", first).int_at("id")}"
+    kill()
+    start([])
+    expect ann.get(path).json_at("design.quilt.height") == `"30 1/8"`
+
+    expect ann.put(path, revision(1, with_quilt(plain, `{"width":10,"height":90.5}`))).status()
+      == 200
+    expect ann.get("{path}/yardage").json_at("quilt") == `{"width":"10","height":"90 1/2"}`
+
+    expect ann.put(path, revision(2, plain)).status() == 200
+    expect ann.get(path).body == revision(3, plain)
+    expect not ann.get("{path}/yardage").body.contains("quilt")
+  })
+}
+
+test "a design that was saved before there were quilts has none, and can be given one" {
+  old_rows: Sql = """
+    insert into st_member (id, name, login_name, stamp) values ('a', 'ann', 'ann', '');
+    insert into design values ('a', 1, 1, 'Plain', 9, '1/2');
+    insert into fabric values ('a', 1, 0, 'blue', '44', false);
+    insert into piece values ('a', 1, 0, 'all', 'blue', 'square', '10', null, 1)
+    """
+  test_db.run(main, database.Migrations.steps[..7], inserts: [old_rows], () => {
+    with Db = test_db.of_scene() {
+      ann = test_db.owner("a")
+      expect json.encode(db.transaction(tx => saved.find(edit tx, ann, 1))) == revision(1, plain)
+
+      edited =
+        json.decode<saved.Versioned>(revision(1, with_quilt(plain, `{"width":30,"height":30}`)))
+      expect db.transaction(tx => saved.revise(edit tx, ann, 1, edited)).version == 2
+      expect db.transaction(tx => saved.find(edit tx, ann, 1)).design == edited.design
+    }
+  })
+}
+
 fn set_up_quilter(name: Str) -> Customer {
   password = "{name} sews at night"
   change = json.object().put("old_password", password).put("new_password", password).finish()

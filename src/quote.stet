@@ -4,12 +4,14 @@ import ./design { Design }
 import ./layout { Cut, Fabric }
 import ./measure { Eighths, Yards, yard }
 import ./piece { Name, Piece }
+import ./quilt { Dimensions }
 import ./strips { Strip }
 
 // The step by which the shop cuts fabric.
 pub type Increment = Yards where 0 < it.length <= yard * 10, "must be over 0, and at most 10 yards"
 
-pub data Quote is Json { increment: Increment, fabrics: List<FabricQuote> }
+// `quilt` is the finished size, if the design has a quilt.
+pub data Quote is Json { increment: Increment, quilt: Dimensions?, fabrics: List<FabricQuote> }
 
 // A run in one of the `strips` names its cut by its position in `cuts`.
 pub data FabricQuote {
@@ -38,7 +40,11 @@ pub fn for_design(plan: Design, increment: Increment) -> Quote {
       and buys_just_enough(quoted, increment)
   }
 
-  Quote { increment, fabrics: plan.fabrics.map(fabric => for_fabric(plan, fabric, increment)) }
+  Quote {
+    increment,
+    quilt: plan.quilt.map(whole => whole.finished_size()),
+    fabrics: plan.fabrics.map(fabric => for_fabric(plan, fabric, increment)),
+  }
 }
 
 // The yardage is the fewest whole increments that cover the strips.

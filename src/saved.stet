@@ -11,6 +11,7 @@ import server/tables
 import ./design { Design }
 import ./layout { Fabric }
 import ./piece { Count, Name, Piece, SeamAllowance }
+import ./quilt { Quilt }
 
 const max_designs_per_quilter = 1_000
 
@@ -42,7 +43,13 @@ Counters is tables.OfMember {
   member_column = "quilter_id"
 }
 
-data Heading is Row { version: Int, name: Name, blocks: Count, seam_allowance: SeamAllowance }
+data Heading is Row {
+  version: Int,
+  name: Name,
+  blocks: Count,
+  seam_allowance: SeamAllowance,
+  quilt: json.AsText<Quilt>?,
+}
 
 // One design's rows, which are locked and saved together. A Map's keys are positions in the design.
 data Group {
@@ -64,6 +71,7 @@ fn Group.of(plan: Design, version: Int) -> Group {
       name: plan.name,
       blocks: plan.blocks,
       seam_allowance: plan.seam_allowance,
+      quilt: plan.quilt.map(whole => json.AsText(whole)),
     },
     fabrics: by_position(plan.fabrics),
     pieces: by_position(plan.pieces),
@@ -77,7 +85,14 @@ fn by_position<T: Copy + Owned>(items: [T]) -> Map<Int, T> {
 }
 
 fn Heading.to_design(self, fabrics: [Fabric], pieces: [Piece]) -> Design {
-  Design { name: @name, blocks: @blocks, seam_allowance: @seam_allowance, fabrics, pieces }
+  Design {
+    name: @name,
+    blocks: @blocks,
+    seam_allowance: @seam_allowance,
+    fabrics,
+    pieces,
+    quilt: @quilt?.value,
+  }
 }
 
 fn Group.is_valid(self) -> Bool {
