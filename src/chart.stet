@@ -3,6 +3,7 @@ part chart_reading
 
 import csv
 import ./design { Design }
+import ./joining { Joined }
 import ./measure { Eighths }
 import ./piece { Shape }
 import ./quote { FabricQuote, Increment }
@@ -70,7 +71,10 @@ fn row_for(strip: Strip, at: Size, quoted: FabricQuote) -> Row {
     inches(run.across),
     inches(run.along),
     if run.is_rotated { "yes" } else { "no" },
-    last_step(cut.shape, quoted.is_directional),
+    match cut.joined {
+      some(joined) => joining_steps(joined, cut.count)
+      none => last_step(cut.shape, quoted.is_directional)
+    },
   ]
 }
 
@@ -87,4 +91,10 @@ table last_step(shape: Shape, is_directional: Bool) -> Str {
   :half_square_triangle    | true  => "cut on one diagonal and keep the half that points the right way"
   :quarter_square_triangle | false => "cut on both diagonals"
   :quarter_square_triangle | true  => "cut on both diagonals and keep the quarter that points the right way"
+}
+
+fn joining_steps(joined: Joined, strip_count: Size) -> Text {
+  match joined {
+    :binding => if strip_count > 1 { "join end to end with diagonal seams" } else { "" }
+  }
 }

@@ -1,7 +1,8 @@
 import ./design { Design }
 import ./layout { Fabric }
 import ./measure { Yards, inch, yard }
-import ./piece { Name, Piece }
+import ./piece { Length, Name, Piece }
+import ./quilt { Binding, Quilt }
 
 fn rows_of(plan: Design) -> List<Text> {
   var sheet = sheet_for(quote.for_design(plan, Yards { length: yard / 8 }).fabrics)
@@ -85,4 +86,35 @@ test "a quarter-square triangle's row gives its square, and says to cut both dia
 
 test "a spreadsheet won't run a name as a formula" {
   expect chart_rows("=1+1", false)[1].starts_with("'=1+1|")
+}
+
+// The rows for a quilt whose block has no pieces.
+fn quilt_rows(
+  whole: Quilt,
+  is_directional: Bool = false,
+  usable_width: Length = inch * 40,
+) -> List<Text> {
+  fabrics: List<Fabric> = [Fabric { name: "red", usable_width, is_directional }]
+  rows_of(Design { name: "Whole", blocks: 1, fabrics, pieces: [], quilt: whole })[1..]
+}
+
+fn bound(width: Length, height: Length) -> Quilt {
+  Quilt { width, height, binding: Binding { fabric: "red" } }
+}
+
+test "a binding takes just enough strips, and a one-way print's is cut the same way" {
+  is_directional = each(false, true)
+  expect quilt_rows(bound(inch * 92, inch * 92 - 2), is_directional) == [
+    "red|3/4 yd||||||||",
+    "red||10|2 1/2 in|binding|1|40 in|2 1/2 in|no|join end to end with diagonal seams",
+  ]
+  expect quilt_rows(bound(inch * 92, inch * 92 - 1), is_directional) == [
+    "red|7/8 yd||||||||",
+    "red||11|2 1/2 in|binding|1|40 in|2 1/2 in|no|join end to end with diagonal seams",
+  ]
+}
+
+test "a binding of one strip isn't joined" {
+  expect quilt_rows(bound(inch * 7, inch * 8))[1..]
+    == ["red||1|2 1/2 in|binding|1|40 in|2 1/2 in|no|"]
 }

@@ -19,8 +19,12 @@ pub data Design is Json {
   quilt: Quilt? = none,
 }
 
-// Each holds the position of the fabric or the piece that's at fault.
-pub type Problem = repeated_fabric(Size) | unknown_fabric(Size) | too_wide(Size)
+// A Size is the position of the fabric or the piece that's at fault.
+pub type Problem =
+  | repeated_fabric(Size)
+  | unknown_fabric(Size)
+  | too_wide(Size)
+  | in_quilt(quilt.Problem)
 
 pub fn Design.problem(self) -> Problem? {
   // A design is accepted just when every piece can be cut from the one fabric that it names.
@@ -37,7 +41,8 @@ pub fn Design.problem(self) -> Problem? {
     if not fabric.has_room_for(size.width, size.height) { return :too_wide(at) }
   }
 
-  none
+  whole = try @quilt
+  :in_quilt(try whole.problem(@fabrics))
 }
 
 spec fn Design.has_distinct_fabrics(self) -> Bool {
@@ -63,10 +68,7 @@ pub fn Design.check(self, path: Str = "") {
       "fabrics[{at}].name",
       error.bad_request("two fabrics have this name", code: "repeated_fabric"),
     )
-    :unknown_fabric(at) => (
-      "pieces[{at}].fabric",
-      error.bad_request("the design has no fabric of this name", code: "unknown_fabric"),
-    )
+    :unknown_fabric(at) => ("pieces[{at}].fabric", unknown_fabric())
     :too_wide(at) => (
       "pieces[{at}].width",
       error.bad_request(
@@ -74,7 +76,16 @@ pub fn Design.check(self, path: Str = "") {
         code: "too_wide",
       ),
     )
+    :in_quilt(:unknown_fabric(kind)) => ("quilt.{kind.field()}.fabric", unknown_fabric())
+    :in_quilt(:narrow_fabric(kind)) => (
+      "quilt.{kind.field()}.fabric",
+      error.bad_request("one join would use up this fabric's whole width", code: "too_narrow"),
+    )
   }
 
   fail error.with_field(refusal, "{path}{field}")
+}
+
+fn unknown_fabric() -> error.Error {
+  error.bad_request("the design has no fabric of this name", code: "unknown_fabric")
 }

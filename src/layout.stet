@@ -1,6 +1,7 @@
 // Decides which way each rectangle lies on one fabric.
 import json { Json }
 import sql { Row }
+import ./joining { Joined }
 import ./measure { Eighths }
 import ./piece { Length, Name, Shape }
 import ./strips { Run, Side, Strip }
@@ -8,8 +9,18 @@ import ./strips { Run, Side, Strip }
 // A fabric whose print runs one way is directional.
 pub data Fabric is Json, Row { name: Name, usable_width: Length, is_directional: Bool }
 
-// `count` rectangles to cut. As it's drawn, `width` runs across the fabric.
-pub data Cut is Json { label: Name, shape: Shape, width: Side, height: Side, count: Size }
+// `count` rectangles to cut. As it's drawn, `width` runs across the fabric. If they're `joined`,
+// each is a whole strip.
+pub data Cut {
+  label: Name,
+  shape: Shape,
+  width: Side,
+  height: Side,
+  count: Size,
+  joined: Joined? = none,
+}
+
+pub Cut is Json { skip joined }
 
 pub fn Fabric.has_room_for(self, width: Eighths, height: Eighths) -> Bool {
   // There's room just when some way that it may lie is narrow enough.
@@ -101,6 +112,7 @@ fn lay_out_by(policy: Policy, cuts: [Cut], fabric: Fabric) -> List<Strip> {
 }
 
 fn should_rotate(policy: Policy, cut: Cut, fabric: Fabric) -> Bool {
+  if cut.joined is not none { return false }
   if fabric.is_directional or cut.height > fabric.usable_width { return false }
   if cut.width > fabric.usable_width { return true }
   match policy {

@@ -581,6 +581,43 @@ test "a design that was saved before there were quilts has none, and can be give
   })
 }
 
+// A design whose block has no pieces, with one fabric.
+fn red_quilt(quilt_json: Str, usable_width: Str = "40", is_directional: Bool = false) -> Text {
+  red = json.object()
+    .put("name", "red")
+    .put("usable_width", usable_width)
+    .put("is_directional", is_directional)
+    .finish()
+  with_quilt("\{\"name\":\"Red\",\"blocks\":1,\"fabrics\":[{red}],\"pieces\":[]}", quilt_json)
+}
+
+test "a quilt that can't be made is refused, new or revised, with the field at fault" {
+  with_server(() => {
+    ann = join("ann")
+    path = save_star(ann)
+    for (sent, field) in [
+      (red_quilt(`{"width":9,"height":9,"binding":{"fabric":"navy"}}`), "binding.fabric"),
+      (
+        red_quilt(`{"width":9,"height":9,"binding":{"fabric":"red","strip_width":2.5}}`, "2 1/2"),
+        "binding.fabric",
+      ),
+      (
+        red_quilt(`{"width":9,"height":9,"binding":{"fabric":"red","strip_width":0}}`),
+        "binding.strip_width",
+      ),
+      (red_quilt(`{"width":0,"height":9}`), "width"),
+      (red_quilt(`{"width":9,"height":"1000 1/8"}`), "height"),
+    ] {
+      (added, revised) = (ann.post("/designs", sent), ann.put(path, revision(1, sent)))
+      expect added.status() == 400 and added.text_at("field") == "quilt.{field}"
+      expect revised.status() == 400 and revised.text_at("field") == "design.quilt.{field}"
+    }
+
+    expect ann.get("/designs").int_at("items.size") == 1
+    expect ann.get(path).body == revision(1, star_named("Star"))
+  })
+}
+
 fn set_up_quilter(name: Str) -> Customer {
   password = "{name} sews at night"
   change = json.object().put("old_password", password).put("new_password", password).finish()

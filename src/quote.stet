@@ -5,6 +5,7 @@ import ./layout { Cut, Fabric }
 import ./measure { Eighths, Yards, yard }
 import ./piece { Name, Piece }
 import ./quilt { Dimensions }
+import ./quilt_cuts
 import ./strips { Strip }
 
 // The step by which the shop cuts fabric.
@@ -59,7 +60,8 @@ fn for_fabric(plan: Design, fabric: Fabric, increment: Increment) -> FabricQuote
   claim are_cuts_of(result.cuts, plan, fabric)
   claim layout.is_sound(result.strips, result.cuts, fabric) and buys_just_enough(result, increment)
 
-  cuts = cuts_from(plan, fabric)
+  var cuts = cuts_from(plan, fabric)
+  if plan.quilt is some(whole) { cuts.append(quilt_cuts.from_fabric(whole, fabric)) }
   laid = layout.lay_out(cuts, fabric)
   strips_length = strips.total_length(laid)
   yards = Yards { length: Eighths(Int(strips_length).round_up(Int(increment.length))) }
