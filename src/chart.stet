@@ -94,7 +94,10 @@ table last_step(shape: Shape, is_directional: Bool) -> Str {
 }
 
 fn joining_steps(joined: Joined, strip_count: Size) -> Text {
+  first = if strip_count > 1 { "join end to end with straight seams, then " } else { "" }
   match joined {
+    :border(sides, top) => "{first}cut two lengths of {inches(sides)} and two of {inches(top)}"
+    :top_and_bottom(top) => "{first}cut two lengths of {inches(top)}"
     :binding => if strip_count > 1 { "join end to end with diagonal seams" } else { "" }
   }
 }

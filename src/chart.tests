@@ -2,7 +2,7 @@ import ./design { Design }
 import ./layout { Fabric }
 import ./measure { Yards, inch, yard }
 import ./piece { Length, Name, Piece }
-import ./quilt { Binding, Quilt }
+import ./quilt { Binding, Border, Quilt }
 
 fn rows_of(plan: Design) -> List<Text> {
   var sheet = sheet_for(quote.for_design(plan, Yards { length: yard / 8 }).fabrics)
@@ -117,4 +117,43 @@ test "a binding takes just enough strips, and a one-way print's is cut the same 
 test "a binding of one strip isn't joined" {
   expect quilt_rows(bound(inch * 7, inch * 8))[1..]
     == ["red||1|2 1/2 in|binding|1|40 in|2 1/2 in|no|"]
+}
+
+fn bordered(width: Length, height: Length, border_widths: [Length]) -> Quilt {
+  Quilt { width, height, borders: border_widths.map(each => Border { fabric: "red", width: each }) }
+}
+
+test "a border's four lengths are cut from one joined strip" {
+  expect quilt_rows(bordered(inch * 84, inch * 84, [inch * 4])) == [
+    "red|1 1/8 yd||||||||",
+    "red||9|4 1/2 in|border 1|1|40 in|4 1/2 in|no|join end to end with straight seams, then cut two lengths of 84 1/2 in and two of 92 1/2 in",
+  ]
+}
+
+test "a one-way print's side borders are cut whole along the bolt" {
+  expect quilt_rows(bordered(inch * 84, inch * 84, [inch * 4]), is_directional: true) == [
+    "red|3 yd||||||||",
+    "red||1|84 1/2 in|border 1 sides|2|4 1/2 in|84 1/2 in|no|",
+    "red||5|4 1/2 in|border 1|1|40 in|4 1/2 in|no|join end to end with straight seams, then cut two lengths of 92 1/2 in",
+  ]
+}
+
+test "each border goes round the last, and gets its own strips even where they could be shared" {
+  expect quilt_rows(bordered(inch, inch * 2, [inch / 2, inch / 2])) == [
+    "red|1/8 yd||||||||",
+    "red||1|1 in|border 1|1|40 in|1 in|no|cut two lengths of 2 1/2 in and two of 2 1/2 in",
+    "red||1|1 in|border 2|1|40 in|1 in|no|cut two lengths of 3 1/2 in and two of 3 1/2 in",
+  ]
+}
+
+test "the widest quilt's border" {
+  expect quilt_rows(bordered(inch * 992, inch * 10, [inch * 4])) == [
+    "red|6 1/2 yd||||||||",
+    "red||52|4 1/2 in|border 1|1|40 in|4 1/2 in|no|join end to end with straight seams, then cut two lengths of 10 1/2 in and two of 1000 1/2 in",
+  ]
+}
+
+test "a border may be wider than a plain fabric" {
+  expect quilt_rows(bordered(inch, inch, [inch * 60]))[1]
+    .starts_with("red||7|60 1/2 in|border 1|1|40 in|60 1/2 in|no|")
 }

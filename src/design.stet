@@ -42,7 +42,7 @@ pub fn Design.problem(self) -> Problem? {
   }
 
   whole = try @quilt
-  :in_quilt(try whole.problem(@fabrics))
+  :in_quilt(try whole.problem(@fabrics, @seam_allowance))
 }
 
 spec fn Design.has_distinct_fabrics(self) -> Bool {
@@ -77,10 +77,19 @@ pub fn Design.check(self, path: Str = "") {
       ),
     )
     :in_quilt(:unknown_fabric(kind)) => ("quilt.{kind.field()}.fabric", unknown_fabric())
+    :in_quilt(:narrow_fabric(:sides(at, _))) => (
+      "quilt.borders[{at}].width",
+      error.bad_request(
+        "with its seam allowances, this border's side is wider than its one-way print",
+        code: "too_wide",
+      ),
+    )
     :in_quilt(:narrow_fabric(kind)) => (
       "quilt.{kind.field()}.fabric",
       error.bad_request("one join would use up this fabric's whole width", code: "too_narrow"),
     )
+    :in_quilt(:too_wide) => ("quilt.width", too_large())
+    :in_quilt(:too_high) => ("quilt.height", too_large())
   }
 
   fail error.with_field(refusal, "{path}{field}")
@@ -88,4 +97,8 @@ pub fn Design.check(self, path: Str = "") {
 
 fn unknown_fabric() -> error.Error {
   error.bad_request("the design has no fabric of this name", code: "unknown_fabric")
+}
+
+fn too_large() -> error.Error {
+  error.bad_request("with its borders, the quilt is over 1000 inches", code: "too_large")
 }

@@ -1,8 +1,8 @@
 // Strips that are cut across a fabric's whole width, and sewn together.
 import ./measure { Eighths }
 
-// What the strips are joined to make.
-pub type Joined = binding
+// What the strips are joined to make. A border's are then cut into two of each length.
+pub type Joined = border(sides: Eighths, top: Eighths) | top_and_bottom(Eighths) | binding
 
 // The fewest strips that come to `length` once they're joined, if each join uses up `loss`.
 pub fn strips_needed(length: Eighths, usable_width: Eighths, loss: Eighths) -> Size {

@@ -591,6 +591,12 @@ fn red_quilt(quilt_json: Str, usable_width: Str = "40", is_directional: Bool = f
   with_quilt("\{\"name\":\"Red\",\"blocks\":1,\"fabrics\":[{red}],\"pieces\":[]}", quilt_json)
 }
 
+// Its borders are all of one width.
+fn red_borders(count: Size, width: Str, size: Str = `"width":9,"height":9`) -> Text {
+  border = json.object().put("fabric", "red").put("width", width).finish()
+  "\{{size},\"borders\":[{List.filled(count, border).join(",")}]}"
+}
+
 test "a quilt that can't be made is refused, new or revised, with the field at fault" {
   with_server(() => {
     ann = join("ann")
@@ -605,6 +611,15 @@ test "a quilt that can't be made is refused, new or revised, with the field at f
         red_quilt(`{"width":9,"height":9,"binding":{"fabric":"red","strip_width":0}}`),
         "binding.strip_width",
       ),
+      (red_quilt(red_borders(1, "39 5/8"), is_directional: true), "borders[0].width"),
+      (red_quilt(red_borders(1, "4"), "1/2"), "borders[0].fabric"),
+      (
+        red_quilt(red_borders(2, "4").replace(`,{"fabric":"red"`, `,{"fabric":"navy"`)),
+        "borders[1].fabric",
+      ),
+      (red_quilt(red_borders(11, "1")), "borders"),
+      (red_quilt(red_borders(1, "4", `"width":"992 1/8","height":10`)), "width"),
+      (red_quilt(red_borders(10, "4", `"width":10,"height":"920 1/8"`)), "height"),
       (red_quilt(`{"width":0,"height":9}`), "width"),
       (red_quilt(`{"width":9,"height":"1000 1/8"}`), "height"),
     ] {

@@ -4,7 +4,7 @@ import sql { Row }
 import ./measure { Eighths, inch }
 
 // These limits are far beyond any quilt's, and keep every total well inside an Int.
-const max_length = inch * 1_000
+pub const max_length = inch * 1_000
 const max_seam = inch * 12
 
 pub type Name = Text

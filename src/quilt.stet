@@ -2,25 +2,50 @@
 import json { Json }
 import ./layout { Fabric }
 import ./measure { Eighths, inch }
-import ./piece { Length, Name }
+import ./piece { Length, Name, SeamAllowance }
+
+pub data Border is Json { fabric: Name, width: Length }
+
+type Borders = List<Border> where it.size <= 10, "must have at most 10 borders"
 
 // `strip_width` is what's cut, with no seam allowance added.
 pub data Binding is Json { fabric: Name, strip_width: Length = inch * 5 / 2 }
 
-// `width` and `height` are the finished size of the blocks sewn together.
-pub data Quilt is Json { width: Length, height: Length, binding: Binding? = none }
+// `width` and `height` are the finished size of the blocks sewn together. The innermost border is
+// first.
+pub data Quilt is Json {
+  width: Length,
+  height: Length,
+  borders: Borders = [],
+  binding: Binding? = none,
+}
 
 pub data Dimensions is Json { width: Eighths, height: Eighths }
 
-pub fn Quilt.finished_size(self) -> Dimensions { Dimensions { width: @width, height: @height } }
+// The size with just the first few borders sewn on.
+pub fn Quilt.size_with(self, border_count: Size) -> Dimensions {
+  added = Eighths(2 * @borders.first_items(border_count).sum(border => Int(border.width)))
+  Dimensions { width: @width + added, height: @height + added }
+}
+
+pub fn Quilt.finished_size(self) -> Dimensions { @size_with(@borders.size) }
 
 // Something to cut for a quilt, besides its blocks.
 pub data Part { fabric: Name, kind: Kind }
 
-pub type Kind = binding(strip_width: Length)
+// A border's `sides` are a part of their own only in a one-way print, where they're cut whole.
+pub type Kind =
+  | border(at: Size, width: Length)
+  | sides(at: Size, width: Length)
+  | binding(strip_width: Length)
 
 pub fn Quilt.parts(self) -> List<Part> {
   var parts = List<Part>()
+  for at, border in @borders {
+    parts.push(Part { fabric: border.fabric, kind: :border(at, border.width) })
+    parts.push(Part { fabric: border.fabric, kind: :sides(at, border.width) })
+  }
+
   if @binding is some(binding) {
     parts.push(Part { fabric: binding.fabric, kind: :binding(binding.strip_width) })
   }
@@ -28,28 +53,40 @@ pub fn Quilt.parts(self) -> List<Part> {
   parts
 }
 
-pub fn Part.is_cut_from(self, fabric: Fabric) -> Bool { @fabric == fabric.name }
+pub fn Part.is_cut_from(self, fabric: Fabric) -> Bool {
+  @fabric == fabric.name and (fabric.is_directional or @kind is not :sides(_, _))
+}
 
 // Where a part is in its quilt's JSON.
 pub fn Kind.field(self) -> Text {
   match self {
+    :border(at, _) | :sides(at, _) => "borders[{at}]"
     :binding(_) => "binding"
   }
 }
 
-pub fn Kind.has_room_in(self, fabric: Fabric) -> Bool {
+// Strips have to be wider than a join uses up, or adding one would gain nothing.
+pub fn Kind.has_room_in(self, fabric: Fabric, seam: SeamAllowance) -> Bool {
   match self {
+    :border(_, _) => seam * 2 < fabric.usable_width
+    :sides(_, width) => width + seam * 2 <= fabric.usable_width
     :binding(strip_width) => strip_width < fabric.usable_width
   }
 }
 
-pub type Problem = unknown_fabric(Kind) | narrow_fabric(Kind)
+pub type Problem = unknown_fabric(Kind) | narrow_fabric(Kind) | too_wide | too_high
 
-pub fn Quilt.problem(self, fabrics: [Fabric]) -> Problem? {
+pub fn Quilt.problem(self, fabrics: [Fabric], seam: SeamAllowance) -> Problem? {
+  size = @finished_size()
+  if size.width > piece.max_length { return :too_wide }
+  if size.height > piece.max_length { return :too_high }
+
   for each in @parts() {
     fabric = fabrics.first_where(fabric => fabric.name == each.fabric)
       else return :unknown_fabric(each.kind)
-    if not each.kind.has_room_in(fabric) { return :narrow_fabric(each.kind) }
+    if each.is_cut_from(fabric) and not each.kind.has_room_in(fabric, seam) {
+      return :narrow_fabric(each.kind)
+    }
   }
 
   none

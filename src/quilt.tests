@@ -1,10 +1,35 @@
-fn fabric_of(usable_width: Length) -> Fabric {
-  Fabric { name: "red", usable_width, is_directional: false }
+fn problem_of(
+  whole: Quilt,
+  usable_width: Length = inch * 40,
+  is_directional: Bool = false,
+) -> Problem? {
+  whole.problem([Fabric { name: "red", usable_width, is_directional }], seam: inch / 4)
 }
 
 test "a binding's fabric has to be listed, and wider than its strips" {
   bound = Quilt { width: inch, height: inch, binding: Binding { fabric: "red" } }
-  expect bound.problem([]) is some(:unknown_fabric(:binding(_)))
-  expect bound.problem([fabric_of(inch * 5 / 2)]) is some(:narrow_fabric(:binding(_)))
-  expect bound.problem([fabric_of(inch * 5 / 2 + 1)]) is none
+  expect bound.problem([], seam: 0) is some(:unknown_fabric(:binding(_)))
+  expect problem_of(bound, inch * 5 / 2) is some(:narrow_fabric(:binding(_)))
+  expect problem_of(bound, inch * 5 / 2 + 1) is none
+}
+
+fn bordered(width: Length, height: Length, border_width: Length) -> Quilt {
+  Quilt { width, height, borders: [Border { fabric: "red", width: border_width }] }
+}
+
+test "a border's fabric has to be wider than two seam allowances" {
+  expect problem_of(bordered(inch, inch, inch), inch / 2) is some(:narrow_fabric(:border(0, _)))
+  expect problem_of(bordered(inch, inch, inch), inch / 2 + 1) is none
+}
+
+test "a border's side has to fit across a one-way print, with its seam allowances" {
+  (widest, wider) = (bordered(inch, inch, inch * 40 - 4), bordered(inch, inch, inch * 40 - 3))
+  expect problem_of(widest, is_directional: true) is none and problem_of(wider) is none
+  expect problem_of(wider, is_directional: true) is some(:narrow_fabric(:sides(0, _)))
+}
+
+test "a quilt is at most 1,000 inches either way, borders included" {
+  expect problem_of(bordered(inch * 992, inch * 992, inch * 4)) is none
+  expect problem_of(bordered(inch * 992 + 1, inch * 10, inch * 4)) == :too_wide
+  expect problem_of(bordered(inch * 10, inch * 992 + 1, inch * 4)) == :too_high
 }

@@ -2,22 +2,54 @@
 import ./joining { Joined }
 import ./layout { Cut, Fabric }
 import ./measure { Eighths, inch }
-import ./piece { Length, Name }
+import ./piece { Length, Name, SeamAllowance }
 import ./quilt { Dimensions, Kind, Quilt }
 import ./strips { Side }
 
 // This is for turning the corners, and for joining the two ends.
 const extra_binding = inch * 10
 
-pub fn from_fabric(whole: Quilt, fabric: Fabric) -> List<Cut> {
+pub fn from_fabric(whole: Quilt, fabric: Fabric, seam: SeamAllowance) -> List<Cut> {
   whole.parts()
     .filter(each => each.is_cut_from(fabric))
-    .map(each => cut_for(each.kind, whole, fabric))
+    .map(each => cut_for(each.kind, whole, fabric, seam))
 }
 
-fn cut_for(kind: Kind, whole: Quilt, fabric: Fabric) -> Cut {
+fn cut_for(kind: Kind, whole: Quilt, fabric: Fabric, seam: SeamAllowance) -> Cut {
   match kind {
+    :border(at, width) => border_cut("border {at + 1}", whole.size_with(at), width, fabric, seam)
+    :sides(at, width) => sides_cut("border {at + 1} sides", whole.size_with(at), width, seam)
     :binding(strip_width) => binding_cut(whole.finished_size(), strip_width, fabric)
+  }
+}
+
+// The sides go on first, and the top and bottom then span them too. Sides that were cut across a
+// one-way print would be turned, so they're left out.
+fn border_cut(
+  label: Name,
+  inside: Dimensions,
+  width: Length,
+  fabric: Fabric,
+  seam: SeamAllowance,
+) -> Cut {
+  (sides, top) = (inside.height + seam * 2, inside.width + width * 2 + seam * 2)
+  (joined, length) = if fabric.is_directional {
+    (Joined.top_and_bottom(top), top * 2)
+  } else {
+    (Joined.border(sides, top), (sides + top) * 2)
+  }
+
+  count = joining.strips_needed(length, fabric.usable_width, loss: seam * 2)
+  full_strips(label, joined, width + seam * 2, count, fabric)
+}
+
+fn sides_cut(label: Name, inside: Dimensions, width: Length, seam: SeamAllowance) -> Cut {
+  Cut {
+    label,
+    shape: :rectangle,
+    width: width + seam * 2,
+    height: inside.height + seam * 2,
+    count: 2,
   }
 }
 

@@ -61,7 +61,10 @@ fn for_fabric(plan: Design, fabric: Fabric, increment: Increment) -> FabricQuote
   claim layout.is_sound(result.strips, result.cuts, fabric) and buys_just_enough(result, increment)
 
   var cuts = cuts_from(plan, fabric)
-  if plan.quilt is some(whole) { cuts.append(quilt_cuts.from_fabric(whole, fabric)) }
+  if plan.quilt is some(whole) {
+    cuts.append(quilt_cuts.from_fabric(whole, fabric, plan.seam_allowance))
+  }
+
   laid = layout.lay_out(cuts, fabric)
   strips_length = strips.total_length(laid)
   yards = Yards { length: Eighths(Int(strips_length).round_up(Int(increment.length))) }
