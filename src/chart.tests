@@ -2,7 +2,7 @@ import ./design { Design }
 import ./layout { Fabric }
 import ./measure { Yards, inch, yard }
 import ./piece { Length, Name, Piece }
-import ./quilt { Binding, Border, Quilt }
+import ./quilt { Backing, Binding, Border, Quilt }
 
 fn rows_of(plan: Design) -> List<Text> {
   var sheet = sheet_for(quote.for_design(plan, Yards { length: yard / 8 }).fabrics)
@@ -156,4 +156,41 @@ test "the widest quilt's border" {
 test "a border may be wider than a plain fabric" {
   expect quilt_rows(bordered(inch, inch, [inch * 60]))[1]
     .starts_with("red||7|60 1/2 in|border 1|1|40 in|60 1/2 in|no|")
+}
+
+fn backed(width: Length, height: Length) -> Quilt {
+  Quilt { width, height, backing: Backing { fabric: "red" } }
+}
+
+test "a backing's panels are rotated to save fabric, except in a one-way print" {
+  expect quilt_rows(backed(inch * 50, inch * 65)) == [
+    "red|3 1/4 yd||||||||",
+    "red||2|58 1/2 in|backing|1|40 in|58 1/2 in|yes|join side by side with straight seams",
+  ]
+  expect quilt_rows(backed(inch * 50, inch * 65), is_directional: true) == [
+    "red|4 1/8 yd||||||||",
+    "red||2|73 1/2 in|backing|1|40 in|73 1/2 in|no|join side by side with straight seams",
+  ]
+}
+
+test "a square backing isn't rotated, and an eighth more than two panels cover takes three" {
+  expect quilt_rows(backed(inch * 71, inch * 71)) == [
+    "red|4 1/2 yd||||||||",
+    "red||2|79 1/2 in|backing|1|40 in|79 1/2 in|no|join side by side with straight seams",
+  ]
+  expect quilt_rows(backed(inch * 71 + 1, inch * 71 + 1)) == [
+    "red|6 3/4 yd||||||||",
+    "red||3|79 5/8 in|backing|1|40 in|79 5/8 in|no|join side by side with straight seams",
+  ]
+}
+
+test "a backing isn't rotated for a tie between different panels" {
+  // It needs 30 by 60, which is one panel of 60 or two of 30.
+  expect quilt_rows(backed(inch * 21 + 4, inch * 51 + 4))[1..]
+    == ["red||1|60 in|backing|1|40 in|60 in|no|"]
+}
+
+test "a backing of one panel isn't joined" {
+  expect quilt_rows(backed(inch * 71 + 1, inch * 71 + 1), usable_width: inch * 108)
+    == ["red|2 1/4 yd||||||||", "red||1|79 5/8 in|backing|1|108 in|79 5/8 in|no|"]
 }

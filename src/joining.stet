@@ -2,7 +2,13 @@
 import ./measure { Eighths }
 
 // What the strips are joined to make. A border's are then cut into two of each length.
-pub type Joined = border(sides: Eighths, top: Eighths) | top_and_bottom(Eighths) | binding
+pub type Joined =
+  | border(sides: Eighths, top: Eighths)
+  | top_and_bottom(Eighths)
+  | binding
+  | backing(is_rotated: Bool)
+
+pub fn Joined.is_rotated(self) -> Bool { self is :backing(true) }
 
 // The fewest strips that come to `length` once they're joined, if each join uses up `loss`.
 pub fn strips_needed(length: Eighths, usable_width: Eighths, loss: Eighths) -> Size {

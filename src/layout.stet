@@ -112,7 +112,7 @@ fn lay_out_by(policy: Policy, cuts: [Cut], fabric: Fabric) -> List<Strip> {
 }
 
 fn should_rotate(policy: Policy, cut: Cut, fabric: Fabric) -> Bool {
-  if cut.joined is not none { return false }
+  if cut.joined is some(joined) { return joined.is_rotated() }
   if fabric.is_directional or cut.height > fabric.usable_width { return false }
   if cut.width > fabric.usable_width { return true }
   match policy {

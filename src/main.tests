@@ -1,4 +1,5 @@
 // These tests run the real server beside an empty database, on a simulated network and clock.
+import csv
 import json
 import keys { FakeKeys }
 import sql
@@ -620,6 +621,12 @@ test "a quilt that can't be made is refused, new or revised, with the field at f
       (red_quilt(red_borders(11, "1")), "borders"),
       (red_quilt(red_borders(1, "4", `"width":"992 1/8","height":10`)), "width"),
       (red_quilt(red_borders(10, "4", `"width":10,"height":"920 1/8"`)), "height"),
+      (red_quilt(`{"width":9,"height":9,"backing":{"fabric":"navy"}}`), "backing.fabric"),
+      (red_quilt(`{"width":9,"height":9,"backing":{"fabric":"red"}}`, "1/2"), "backing.fabric"),
+      (
+        red_quilt(`{"width":9,"height":9,"backing":{"fabric":"red","overhang":"12 1/8"}}`),
+        "backing.overhang",
+      ),
       (red_quilt(`{"width":0,"height":9}`), "width"),
       (red_quilt(`{"width":9,"height":"1000 1/8"}`), "height"),
     ] {
@@ -630,6 +637,82 @@ test "a quilt that can't be made is refused, new or revised, with the field at f
 
     expect ann.get("/designs").int_at("items.size") == 1
     expect ann.get(path).body == revision(1, star_named("Star"))
+  })
+}
+
+test "a rotated backing is given as any rotated cut is" {
+  with_server(() => {
+    ann = join("ann")
+    sent = red_quilt(`{"width":50,"height":65,"backing":{"fabric":"red"}}`)
+    expected = """
+      \{"increment":"1/8","quilt":\{"width":"50","height":"65"},"fabrics":[
+      \{"fabric":"red","is_directional":false,"yards":"3 1/4","strips_length":"117",
+      "cuts":[\{"label":"backing","shape":"rectangle","width":"58 1/2","height":"40","count":2}],"strips":[
+      \{"length":"58 1/2","copies":2,"runs":[\{"cut":0,"across":"40","along":"58 1/2","is_rotated":true,"count":1}]}]}]}
+      """
+    expect ann.get("/designs/{ann.post("/designs", sent).int_at("id")}/yardage").body
+      == expected.replace("\n", "")
+  })
+}
+
+const friendship_star: Str = """
+  \{"name":"Friendship Star","blocks":30,"seam_allowance":"1/4","fabrics":[
+  \{"name":"gold","usable_width":40,"is_directional":false},
+  \{"name":"stripe","usable_width":"42 1/2","is_directional":true},
+  \{"name":"cream","usable_width":40,"is_directional":false}],"pieces":[
+  \{"label":"center","fabric":"gold","shape":"square","width":4,"per_block":1},
+  \{"label":"point","fabric":"gold","shape":"half_square_triangle","width":4,"per_block":4},
+  \{"label":"sashing","fabric":"stripe","shape":"rectangle","width":2.5,"height":12,"per_block":2}]}
+  """
+
+fn of_each_fabric(quoted: Reply, field: Str) -> List<Text> {
+  List.filled_by(quoted.int_at("fabrics.size"), at => quoted.text_at("fabrics.{at}.{field}"))
+}
+
+test "a Friendship Star is quoted with its whole quilt, and as before once that's taken away" {
+  with_server(() => {
+    ann = join("ann")
+    path = "/designs/{ann.post("/designs", friendship_star).int_at("id")}"
+    first = ann.get("{path}/yardage")
+    expect of_each_fabric(first, "yards") == ["1 5/8", "1 3/4", "0"]
+    expect not first.body.contains("quilt")
+
+    whole = """
+      \{"width":60,"height":72,"borders":[\{"fabric":"gold","width":2},\{"fabric":"stripe","width":5}],
+      "binding":\{"fabric":"gold"},"backing":\{"fabric":"cream"}}
+      """
+    expect ann.put(path, revision(1, with_quilt(friendship_star, whole))).status() == 200
+    expect ann.get(path).json_at("design.quilt")
+      == """
+        \{"width":"60","height":"72","borders":[\{"fabric":"gold","width":"2"},\{"fabric":"stripe","width":"5"}],
+        "binding":\{"fabric":"gold","strip_width":"2 1/2"},"backing":\{"fabric":"cream","overhang":"4"}}
+        """.replace("\n", "")
+
+    quoted = ann.get("{path}/yardage")
+    expect quoted.json_at("quilt") == `{"width":"74","height":"86"}`
+    expect of_each_fabric(quoted, "strips_length") == ["97", "148 1/2", "247 1/2"]
+    expect of_each_fabric(quoted, "yards") == ["2 3/4", "4 1/8", "6 7/8"]
+    expect csv.rows(ann.get("{path}/chart.csv").body, ',').map(row => row.join("|"))[1..] == [
+      "gold|2 3/4 yd||||||||",
+      "gold||7|4 7/8 in|point|8|4 7/8 in|4 7/8 in|no|cut on one diagonal",
+      "gold||1|4 7/8 in|point|4|4 7/8 in|4 7/8 in|no|cut on one diagonal",
+      "gold||||center|4|4 1/2 in|4 1/2 in|no|",
+      "gold||3|4 1/2 in|center|8|4 1/2 in|4 1/2 in|no|",
+      "gold||1|4 1/2 in|center|2|4 1/2 in|4 1/2 in|no|",
+      "gold||7|2 1/2 in|border 1|1|40 in|2 1/2 in|no|join end to end with straight seams, then cut two lengths of 72 1/2 in and two of 64 1/2 in",
+      "gold||9|2 1/2 in|binding|1|40 in|2 1/2 in|no|join end to end with diagonal seams",
+      "stripe|4 1/8 yd||||||||",
+      "stripe||1|76 1/2 in|border 2 sides|2|5 1/2 in|76 1/2 in|no|",
+      "stripe||||sashing|10|3 in|12 1/2 in|no|",
+      "stripe||3|12 1/2 in|sashing|14|3 in|12 1/2 in|no|",
+      "stripe||1|12 1/2 in|sashing|8|3 in|12 1/2 in|no|",
+      "stripe||4|5 1/2 in|border 2|1|42 1/2 in|5 1/2 in|no|join end to end with straight seams, then cut two lengths of 74 1/2 in",
+      "cream|6 7/8 yd||||||||",
+      "cream||3|82 1/2 in|backing|1|40 in|82 1/2 in|yes|join side by side with straight seams",
+    ]
+
+    expect ann.put(path, revision(2, friendship_star)).status() == 200
+    expect ann.get("{path}/yardage").body == first.body
   })
 }
 

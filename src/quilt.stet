@@ -11,6 +11,9 @@ type Borders = List<Border> where it.size <= 10, "must have at most 10 borders"
 // `strip_width` is what's cut, with no seam allowance added.
 pub data Binding is Json { fabric: Name, strip_width: Length = inch * 5 / 2 }
 
+pub type Overhang = Eighths where 0 <= it <= inch * 12, "must be 0 to 12 inches"
+pub data Backing is Json { fabric: Name, overhang: Overhang = inch * 4 }
+
 // `width` and `height` are the finished size of the blocks sewn together. The innermost border is
 // first.
 pub data Quilt is Json {
@@ -18,6 +21,7 @@ pub data Quilt is Json {
   height: Length,
   borders: Borders = [],
   binding: Binding? = none,
+  backing: Backing? = none,
 }
 
 pub data Dimensions is Json { width: Eighths, height: Eighths }
@@ -38,6 +42,7 @@ pub type Kind =
   | border(at: Size, width: Length)
   | sides(at: Size, width: Length)
   | binding(strip_width: Length)
+  | backing(Overhang)
 
 pub fn Quilt.parts(self) -> List<Part> {
   var parts = List<Part>()
@@ -48,6 +53,10 @@ pub fn Quilt.parts(self) -> List<Part> {
 
   if @binding is some(binding) {
     parts.push(Part { fabric: binding.fabric, kind: :binding(binding.strip_width) })
+  }
+
+  if @backing is some(backing) {
+    parts.push(Part { fabric: backing.fabric, kind: :backing(backing.overhang) })
   }
 
   parts
@@ -62,13 +71,14 @@ pub fn Kind.field(self) -> Text {
   match self {
     :border(at, _) | :sides(at, _) => "borders[{at}]"
     :binding(_) => "binding"
+    :backing(_) => "backing"
   }
 }
 
 // Strips have to be wider than a join uses up, or adding one would gain nothing.
 pub fn Kind.has_room_in(self, fabric: Fabric, seam: SeamAllowance) -> Bool {
   match self {
-    :border(_, _) => seam * 2 < fabric.usable_width
+    :border(_, _) | :backing(_) => seam * 2 < fabric.usable_width
     :sides(_, width) => width + seam * 2 <= fabric.usable_width
     :binding(strip_width) => strip_width < fabric.usable_width
   }

@@ -3,7 +3,7 @@ import ./joining { Joined }
 import ./layout { Cut, Fabric }
 import ./measure { Eighths, inch }
 import ./piece { Length, Name, SeamAllowance }
-import ./quilt { Dimensions, Kind, Quilt }
+import ./quilt { Dimensions, Kind, Overhang, Quilt }
 import ./strips { Side }
 
 // This is for turning the corners, and for joining the two ends.
@@ -20,6 +20,7 @@ fn cut_for(kind: Kind, whole: Quilt, fabric: Fabric, seam: SeamAllowance) -> Cut
     :border(at, width) => border_cut("border {at + 1}", whole.size_with(at), width, fabric, seam)
     :sides(at, width) => sides_cut("border {at + 1} sides", whole.size_with(at), width, seam)
     :binding(strip_width) => binding_cut(whole.finished_size(), strip_width, fabric)
+    :backing(overhang) => backing_cut(whole.finished_size(), overhang, fabric, seam)
   }
 }
 
@@ -59,7 +60,21 @@ fn binding_cut(size: Dimensions, strip_width: Length, fabric: Fabric) -> Cut {
   full_strips("binding", :binding, strip_width, count, fabric)
 }
 
+// A tie isn't rotated.
+fn backing_cut(size: Dimensions, overhang: Overhang, fabric: Fabric, seam: SeamAllowance) -> Cut {
+  (width, height) = (size.width + (overhang + seam) * 2, size.height + (overhang + seam) * 2)
+  upright = joining.strips_needed(width, fabric.usable_width, loss: seam * 2)
+  turned = joining.strips_needed(height, fabric.usable_width, loss: seam * 2)
+  if not fabric.is_directional and width * turned < height * upright {
+    full_strips("backing", :backing(is_rotated: true), width, turned, fabric)
+  } else {
+    full_strips("backing", :backing(is_rotated: false), height, upright, fabric)
+  }
+}
+
 // These fill the usable width, so nothing else is packed into their strips.
 fn full_strips(label: Name, joined: Joined, along: Side, count: Size, fabric: Fabric) -> Cut {
-  Cut { label, shape: :rectangle, width: fabric.usable_width, height: along, count, joined }
+  across = fabric.usable_width
+  (width, height) = if joined.is_rotated() { (along, across) } else { (across, along) }
+  Cut { label, shape: :rectangle, width, height, count, joined }
 }
