@@ -194,3 +194,27 @@ test "a backing of one panel isn't joined" {
   expect quilt_rows(backed(inch * 71 + 1, inch * 71 + 1), usable_width: inch * 108)
     == ["red|2 1/4 yd||||||||", "red||1|79 5/8 in|backing|1|108 in|79 5/8 in|no|"]
 }
+
+test "a piece of the block that's labelled binding isn't joined" {
+  plan = Design {
+    name: "Namesake",
+    blocks: 2,
+    fabrics: [Fabric { name: "red", usable_width: inch * 40, is_directional: true }],
+    pieces: [
+      Piece {
+        label: "binding",
+        fabric: "red",
+        shape: :rectangle,
+        width: inch * 40 - 4,
+        height: inch * 3,
+        per_block: 1,
+      },
+    ],
+    quilt: bound(inch * 10, inch * 10),
+  }
+
+  expect rows_of(plan)[2..] == [
+    "red||2|3 1/2 in|binding|1|40 in|3 1/2 in|no|",
+    "red||2|2 1/2 in|binding|1|40 in|2 1/2 in|no|join end to end with diagonal seams",
+  ]
+}

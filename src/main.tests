@@ -640,6 +640,21 @@ test "a quilt that can't be made is refused, new or revised, with the field at f
   })
 }
 
+test "a quilt keeps its fabric's name as it was sent, unless the database can't hold it" {
+  with_server(() => {
+    ann = join("ann")
+    backed = red_quilt(`{"width":9,"height":9,"backing":{"fabric":"red"}}`)
+    for name in [" red ", "1/2", "null", `"\u0041`, "a\r\nb", "🧵"] {
+      path =
+        "/designs/{ann.post("/designs", backed.replace(`"red"`, json.quote(name))).int_at("id")}"
+      expect ann.get(path).text_at("design.quilt.backing.fabric") == name
+      expect ann.get("{path}/yardage").text_at("fabrics.0.yards") == "1/2"
+    }
+
+    expect ann.post("/designs", backed.replace(`"red"`, `"r\u0000ed"`)).status() == 400
+  })
+}
+
 test "a rotated backing is given as any rotated cut is" {
   with_server(() => {
     ann = join("ann")
@@ -716,15 +731,23 @@ test "a Friendship Star is quoted with its whole quilt, and as before once that'
   })
 }
 
+// A Sawtooth Star with every part of a quilt.
+fn whole_star(name: Str) -> Text {
+  with_quilt(star_named(name), """
+    \{"width":72,"height":84,"borders":[\{"fabric":"red/white stripe","width":4}],
+    "binding":\{"fabric":"cream","strip_width":2},"backing":\{"fabric":"cream","overhang":3}}
+    """)
+}
+
 fn set_up_quilter(name: Str) -> Customer {
   password = "{name} sews at night"
   change = json.object().put("old_password", password).put("new_password", password).finish()
   laptop = as_user(name).with_login(join(name).post("/password", change))
   phone = log_in_on_phone(name)
-  _ = laptop.post("/designs", star_named("{name} one").replace("goose", "{name} goose"))
+  _ = laptop.post("/designs", whole_star("{name} one").replace("goose", "{name} goose"))
   _ = laptop.put(
     save_star(laptop, "{name} two"),
-    revision(1, star_named("{name} three").replace("goose", "{name} duck")),
+    revision(1, whole_star("{name} three").replace("goose", "{name} duck")),
   )
   _ = laptop.get("/designs?after={laptop.get("/designs?limit=1").text_at("next")}")
   lost = laptop.get("/sessions").text_at("sessions.1.id")

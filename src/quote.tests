@@ -1,5 +1,6 @@
 import ./measure { inch }
 import ./piece { Count, Length, Shape }
+import ./quilt { Backing, Binding, Border, Overhang, Quilt }
 
 const eighth_yard: Increment = Yards { length: yard / 8 }
 
@@ -84,4 +85,42 @@ test "any design that can be saved is quoted enough to cover its finished pieces
 
   bought = for_design(plan, increment).fabrics[0].yards.length
   expect i128(Int(bought)) * Int(fabric.usable_width) * 4 >= quarters_of_area
+}
+
+type Narrow = Eighths where 0 < it <= inch * 20
+
+test "any quilt that can be saved is quoted enough to cover its borders, its edge and its back" (
+  seam_allowance: piece.SeamAllowance,
+  fabric: Fabric,
+  width: Length,
+  height: Length,
+  border_widths: List<Narrow>,
+  strip_width: Narrow?,
+  overhang: Overhang,
+) {
+  whole = Quilt {
+    width,
+    height,
+    borders: border_widths.first_items(10).map(each => Border { fabric: fabric.name, width: each }),
+    binding: strip_width.map(each => Binding { fabric: fabric.name, strip_width: each }),
+    backing: Backing { fabric: fabric.name, overhang },
+  }
+
+  plan = Design {
+    name: "Any",
+    blocks: 1,
+    seam_allowance,
+    fabrics: [fabric],
+    pieces: [],
+    quilt: whole,
+  }
+
+  if plan.problem() is not none { return }
+
+  quoted = for_design(plan, eighth_yard)
+  size = quoted.quilt else panic("the design has a quilt")
+  back = Int(size.width) * Int(size.height)
+  borders = back - Int(width) * Int(height)
+  binding = 2 * Int(size.width + size.height) * Int(strip_width else 0)
+  expect Int(quoted.fabrics[0].yards.length) * Int(fabric.usable_width) >= borders + binding + back
 }

@@ -7,6 +7,7 @@ import json
 import math
 import os
 import random
+import re
 import subprocess
 import time
 import urllib.error
@@ -111,6 +112,43 @@ def everyday_design(rng, seam):
     return {"name": "A", "blocks": blocks, "seam_allowance": seam, "fabrics": fabrics, "pieces": pieces}
 
 
+def with_largest_quilt(design):
+    """Has ten borders, and finishes at 1,000 inches each way."""
+    names = [fabric["name"] for fabric in design["fabrics"]]
+    quilt = {
+        "width": 1,
+        "height": 1,
+        "borders": [{"fabric": names[n % len(names)], "width": 495 if n == 9 else 1 / 2} for n in range(10)],
+        "binding": {"fabric": names[0], "strip_width": 1000 - 1 / 8},
+        "backing": {"fabric": names[-1], "overhang": 12},
+    }
+    return {**design, "quilt": quilt}
+
+
+def most_joins():
+    """Each strip that's joined on adds only an eighth of an inch."""
+    fabrics = [{"name": "A", "usable_width": 24 + 1 / 8, "is_directional": False}]
+    design = with_largest_quilt({"name": "A", "blocks": 1, "seam_allowance": 12, "fabrics": fabrics, "pieces": []})
+    design["quilt"]["binding"]["strip_width"] = 24
+    return design
+
+
+def with_everyday_quilt(rng, design):
+    def part(**lengths):
+        """Each length is up to that many inches, or is left out."""
+        drawn = {name: rng.randint(1, most * 8) / 8 for name, most in lengths.items() if most}
+        return {"fabric": rng.choice(["plain", "stripe"]), **drawn}
+
+    most = rng.choice([5, 60, 120])
+    quilt = {"width": rng.randint(1, most * 8) / 8, "height": rng.randint(1, most * 8) / 8}
+    quilt["borders"] = [part(width=8) for _ in range(rng.randint(0, 4))]
+    if rng.random() < 0.8:
+        quilt["binding"] = part(strip_width=rng.choice([None, 30]))
+    if rng.random() < 0.8:
+        quilt["backing"] = part(overhang=rng.choice([None, 12]))
+    return {**design, "quilt": quilt}
+
+
 def number(text):
     return sum(Fraction(part) for part in text.split())
 
@@ -136,10 +174,61 @@ LAST_STEPS = {
 }
 
 
+def sew_until(length, usable_width, loss):
+    """Joins on one strip at a time, and returns how many it took."""
+    count, so_far = 1, usable_width
+    while so_far < length:
+        count, so_far = count + 1, so_far + usable_width - loss
+    return count
+
+
+def sew_quilt(design):
+    """Builds the quilt outward. Returns its finished size, the sides that are cut whole, and what the
+    chart has to say of each thing that's joined."""
+    quilt, sides, joined = design.get("quilt"), [], {}
+    if not quilt:
+        return None, sides, joined
+    fabrics = {fabric["name"]: fabric for fabric in design["fabrics"]}
+    width, height, seams = quilt["width"], quilt["height"], 2 * design.get("seam_allowance", 1 / 4)
+
+    def strips(part, length, loss, along, how, lengths=(), rotated="no"):
+        count = sew_until(length, fabrics[part["fabric"]]["usable_width"], loss)
+        return part["fabric"], count, along, rotated, how if count > 1 else None, list(lengths)
+
+    for n, border in enumerate(quilt.get("borders", []), 1):
+        lengths = [height + seams, width + 2 * border["width"] + seams]
+        if fabrics[border["fabric"]]["is_directional"]:
+            sides.append({**border, "label": f"border {n} sides", "shape": "rectangle", "height": height})
+            del lengths[0]
+        how = "end to end with straight"
+        joined[f"border {n}"] = strips(border, 2 * sum(lengths), seams, border["width"] + seams, how, lengths)
+        width, height = width + 2 * border["width"], height + 2 * border["width"]
+
+    if binding := quilt.get("binding"):
+        along = binding.get("strip_width", 2.5)
+        joined["binding"] = strips(binding, 2 * (width + height) + 10, along, along, "end to end with diagonal")
+
+    if backing := quilt.get("backing"):
+        wide, high = (side + 2 * backing.get("overhang", 4) + seams for side in (width, height))
+        ways = [strips(backing, wide, seams, high, "side by side with straight")]
+        if not fabrics[backing["fabric"]]["is_directional"]:
+            ways.append(strips(backing, high, seams, wide, "side by side with straight", rotated="yes"))
+        joined["backing"] = min(ways, key=lambda way: way[1] * way[2])
+    return {"width": width, "height": height}, sides, joined
+
+
+def read_joining(text):
+    """Returns how a "Then" says to join the strips, and the lengths that it says to cut two of."""
+    pattern = r"(?:join (.+) seams(?:, then |$))?(?:cut two lengths of (.+? in)(?: and two of (.+ in))?)?"
+    how, *lengths = re.fullmatch(pattern, text).groups()
+    return how, [amount(length, "in") for length in lengths if length]
+
+
 def follow_chart(design, text, increment):
     """Follows the chart as a quilter would, and returns the yards bought of each fabric."""
     fabrics = {fabric["name"]: fabric for fabric in design["fabrics"]}
-    pieces = {piece["label"]: piece for piece in design["pieces"]}
+    _, sides, to_join = sew_quilt(design)
+    pieces = {piece["label"]: piece for piece in design["pieces"] + sides}
     bought, used, made, per_cut = {}, Counter(), Counter(), {}
     for row in csv.DictReader(io.StringIO(text, newline="")):
         name = row["Fabric"]
@@ -153,8 +242,14 @@ def follow_chart(design, text, increment):
             used[name] += copies * length
 
         label, count = row["Piece"], int(row["Cuts per strip"])
-        piece, is_directional = pieces[label], fabrics[name]["is_directional"]
         across, along = amount(row["Across"], "in"), amount(row["Along"], "in")
+        if label in to_join:
+            assert (count, across, along) == (1, room, length) and row["Strips to cut"], row
+            assert (name, copies, along, row["Rotated"], *read_joining(row["Then"])) == to_join.pop(label), row
+            room = 0
+            continue
+
+        piece, is_directional = pieces[label], fabrics[name]["is_directional"]
         size = cut_size(piece, design.get("seam_allowance", 1 / 4))
         if row["Rotated"] != "no":
             assert row["Rotated"] == "yes" and not is_directional
@@ -170,8 +265,9 @@ def follow_chart(design, text, increment):
             per_cut[label] = 1
         made[label] += copies * count * per_cut[label]
 
+    assert not to_join
     for label, piece in pieces.items():
-        spare = made[label] - piece["per_block"] * design["blocks"]
+        spare = made[label] - (2 if piece in sides else piece["per_block"] * design["blocks"])
         assert 0 <= spare < per_cut[label], (piece, spare)
     assert bought == {name: math.ceil(Fraction(used[name], 36) / increment) * increment for name in fabrics}
     return bought
@@ -181,6 +277,8 @@ def check_quote(design, path, increment):
     bought = follow_chart(design, expect(200, "GET", f"{path}/chart.csv?increment={increment}"), increment)
     quote = json.loads(expect(200, "GET", f"{path}/yardage?increment={increment}"))
     assert {each["fabric"]: number(each["yards"]) for each in quote["fabrics"]} == bought
+    size = {side: number(text) for side, text in quote["quilt"].items()} if "quilt" in quote else None
+    assert size == sew_quilt(design)[0]
 
 
 def save(design):
@@ -195,6 +293,15 @@ def try_everyday_designs():
             path = save(design)
             check_quote(design, path, increment)
             expect(204, "DELETE", path)
+
+
+def try_whole_quilts():
+    rng = random.Random(3)
+    seams = 20 * [0, 1 / 8, 1 / 4, 5 / 8, 2]
+    for design in [most_joins()] + [with_everyday_quilt(rng, everyday_design(rng, seam)) for seam in seams]:
+        path = save(design)
+        check_quote(design, path, Fraction(1, 8))
+        expect(204, "DELETE", path)
 
 
 def try_design(design):
@@ -275,7 +382,11 @@ try:
     try_design(largest_design(1, False, 20))
     try_design(largest_design(100, True, 300))
     try_design(longest_design())
+    try_design(with_largest_quilt(largest_design(1, False, 999)))
+    try_design(with_largest_quilt(largest_design(100, True, 300)))
+    try_design(with_largest_quilt(longest_design()))
     try_everyday_designs()
+    try_whole_quilts()
     try_limits()
     try_endless_changes()
 finally:
