@@ -94,6 +94,8 @@ table last_step(shape: Shape, is_directional: Bool) -> Str {
 }
 
 fn joining_steps(joined: Joined, strip_count: Size) -> Text {
+  claim says_how_to_join(result, joined, strip_count)
+
   first = if strip_count > 1 { "join end to end with straight seams, then " } else { "" }
   match joined {
     :border(sides, top) => "{first}cut two lengths of {inches(sides)} and two of {inches(top)}"

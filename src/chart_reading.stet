@@ -39,7 +39,37 @@ spec fn says_what_to_cut(row: [Text], strip: Strip, at: Int, quoted: FabricQuote
     and says_inches(cell(row, "Across"), Int(run.across))
     and says_inches(cell(row, "Along"), Int(run.along))
     and cell(row, "Rotated") == (if run.is_rotated { "yes" } else { "no" })
-    and says_how_to_finish(cell(row, "Then"), cut.shape, quoted.is_directional)
+    and match cut.joined {
+      some(joined) => says_how_to_join(cell(row, "Then"), joined, cut.count)
+      none => says_how_to_finish(cell(row, "Then"), cut.shape, quoted.is_directional)
+    }
+}
+
+// A single strip isn't joined.
+spec fn says_how_to_join(text: [u8], joined: Joined, strip_count: Int) -> Bool {
+  (is_single, straight) = (strip_count <= 1, "join end to end with straight seams, then ")
+  start = if is_single {
+    "cut two lengths of ".bytes
+  } else {
+    straight.bytes + "cut two lengths of "
+  }
+
+  match joined {
+    :binding => text == if is_single { "" } else { "join end to end with diagonal seams" }
+    :backing(_) => text == if is_single { "" } else { "join side by side with straight seams" }
+    :top_and_bottom(top) => text.starts_with(start) and says_inches(text[start.size..], Int(top))
+    :border(sides, top) =>
+      text.starts_with(start) and says_both(text[start.size..], Int(sides), Int(top))
+  }
+}
+
+spec fn says_both(text: [u8], first: Int, second: Int) -> Bool {
+  between = " and two of "
+  any at in 0..text.size {
+    says_inches(text[..at], first)
+      and text[at..].starts_with(between)
+      and says_inches(text[at + between.size..], second)
+  }
 }
 
 spec fn says_how_to_finish(text: [u8], shape: Shape, is_directional: Bool) -> Bool {

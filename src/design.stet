@@ -27,8 +27,12 @@ pub type Problem =
   | in_quilt(quilt.Problem)
 
 pub fn Design.problem(self) -> Problem? {
-  // A design is accepted just when every piece can be cut from the one fabric that it names.
-  claim (result is none) == (@has_distinct_fabrics() and every each in @pieces { @can_cut(each) })
+  // A design is accepted just when every piece can be cut from the one fabric that it names, and
+  // so can every part of its quilt.
+  claim (result is none)
+    == (@has_distinct_fabrics()
+      and (every each in @pieces { @can_cut(each) })
+      and if @quilt is some(whole) { whole.can_be_made(@fabrics, Int(@seam_allowance)) })
 
   for at, fabric in @fabrics {
     if @fabrics[..at].any(earlier => earlier.name == fabric.name) { return :repeated_fabric(at) }

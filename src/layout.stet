@@ -32,9 +32,21 @@ pub fn Fabric.has_room_for(self, width: Eighths, height: Eighths) -> Bool {
   width <= @usable_width or (not @is_directional and height <= @usable_width)
 }
 
+// Strips that are joined lie just one way, across the whole width. Others may lie any way that
+// fits.
+pub fn Fabric.can_yield(self, cut: Cut) -> Bool {
+  joined = cut.joined else return @has_room_for(cut.width, cut.height)
+  if joined.is_rotated() {
+    not @is_directional and cut.height == @usable_width
+  } else {
+    cut.width == @usable_width
+  }
+}
+
 // Whether a run is of the cut that it names, at that cut's size, and says truly how it lies.
 pub spec fn is_true_to(run: Run, cuts: [Cut]) -> Bool {
   cuts.get(run.cut) is some(cut)
+    and (if cut.joined is some(joined) { run.is_rotated == (joined is :backing(true)) })
     and if run.is_rotated {
       run.across == cut.height and run.along == cut.width
     } else {
@@ -60,15 +72,18 @@ type Policy = as_drawn | long_side_across | short_side_across | best_alone
 const max_side = 10_000
 const max_count = 100_000_000
 
+pub spec fn is_within_limits(cut: Cut) -> Bool {
+  Int(cut.width) <= max_side and Int(cut.height) <= max_side and cut.count <= max_count
+}
+
+// That's 500 pieces, ten borders with their sides, a binding and a backing.
 spec fn is_bounded(cuts: [Cut]) -> Bool {
-  cuts.size <= 500 and every cut in cuts {
-    Int(cut.width) <= max_side and Int(cut.height) <= max_side and cut.count <= max_count
-  }
+  cuts.size <= 522 and every cut in cuts { is_within_limits(cut) }
 }
 
 // A tie goes to the layout that's as drawn.
 pub fn lay_out(cuts: [Cut], fabric: Fabric) -> List<Strip> {
-  require every cut in cuts { fabric.has_room_for(cut.width, cut.height) }
+  require every cut in cuts { fabric.can_yield(cut) }
   proved require is_bounded(cuts)
   claim never panics
   claim is_sound(result, cuts, fabric)
@@ -85,8 +100,7 @@ pub fn lay_out(cuts: [Cut], fabric: Fabric) -> List<Strip> {
 }
 
 fn lay_out_by(policy: Policy, cuts: [Cut], fabric: Fabric) -> List<Strip> {
-  proved require is_bounded(cuts)
-    and every cut in cuts { fabric.has_room_for(cut.width, cut.height) }
+  proved require is_bounded(cuts) and every cut in cuts { fabric.can_yield(cut) }
   claim never panics
   claim is_sound(result, cuts, fabric)
   claim strips.length_of(result) <= cuts.size * max_side * max_count

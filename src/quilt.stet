@@ -3,6 +3,7 @@ import json { Json }
 import ./layout { Fabric }
 import ./measure { Eighths, inch }
 import ./piece { Length, Name, SeamAllowance }
+import ./strips { Side }
 
 pub data Border is Json { fabric: Name, width: Length }
 
@@ -24,10 +25,26 @@ pub data Quilt is Json {
   backing: Backing? = none,
 }
 
-pub data Dimensions is Json { width: Eighths, height: Eighths }
+pub data Dimensions is Json { width: Side, height: Side }
+
+// How far the first few borders reach past the blocks, on each side.
+pub spec fn Quilt.rim(self, border_count: Int) -> Int {
+  @borders[..border_count.clamp(0, @borders.size)].sum(border => Int(border.width))
+}
+
+pub spec fn Quilt.width_with(self, border_count: Int) -> Int {
+  Int(@width) + 2 * @rim(border_count)
+}
+
+pub spec fn Quilt.height_with(self, border_count: Int) -> Int {
+  Int(@height) + 2 * @rim(border_count)
+}
 
 // The size with just the first few borders sewn on.
 pub fn Quilt.size_with(self, border_count: Size) -> Dimensions {
+  claim Int(result.width) == @width_with(border_count)
+    and Int(result.height) == @height_with(border_count)
+
   added = Eighths(2 * @borders.first_items(border_count).sum(border => Int(border.width)))
   Dimensions { width: @width + added, height: @height + added }
 }
@@ -45,6 +62,26 @@ pub type Kind =
   | backing(Overhang)
 
 pub fn Quilt.parts(self) -> List<Part> {
+  claim never panics
+  claim terminates
+
+  // Each part that the quilt has is listed once, in order, and nothing else is.
+  spec end = 2 * @borders.size
+  claim result.size
+    == end + (if @binding is none { 0 } else { 1 }) + (if @backing is none { 0 } else { 1 })
+  claim every at, border in @borders {
+    result[2 * at] == Part { fabric: border.fabric, kind: :border(at, border.width) }
+      and result[2 * at + 1] == Part { fabric: border.fabric, kind: :sides(at, border.width) }
+  }
+
+  claim if @binding is some(binding) {
+    result[end] == Part { fabric: binding.fabric, kind: :binding(binding.strip_width) }
+  }
+
+  claim if @backing is some(backing) {
+    result[result.size - 1] == Part { fabric: backing.fabric, kind: :backing(backing.overhang) }
+  }
+
   var parts = List<Part>()
   for at, border in @borders {
     parts.push(Part { fabric: border.fabric, kind: :border(at, border.width) })
@@ -82,6 +119,31 @@ pub fn Kind.has_room_in(self, fabric: Fabric, seam: SeamAllowance) -> Bool {
     :sides(_, width) => width + seam * 2 <= fabric.usable_width
     :binding(strip_width) => strip_width < fabric.usable_width
   }
+}
+
+pub spec fn Quilt.is_within_limits(self) -> Bool {
+  @width_with(@borders.size) <= 1_000 * 8 and @height_with(@borders.size) <= 1_000 * 8
+}
+
+// Whether the quilt isn't too large, and each of its fabrics is listed and is wide enough.
+pub spec fn Quilt.can_be_made(self, fabrics: [Fabric], seam: Int) -> Bool {
+  @is_within_limits()
+    and (every border in @borders {
+      any fabric in fabrics {
+        can_join(fabric, border.fabric, 2 * seam)
+          and if fabric.is_directional { Int(border.width) + 2 * seam <= Int(fabric.usable_width) }
+      }
+    })
+    and (if @binding is some(binding) {
+      any fabric in fabrics { can_join(fabric, binding.fabric, Int(binding.strip_width)) }
+    })
+    and if @backing is some(backing) {
+      any fabric in fabrics { can_join(fabric, backing.fabric, 2 * seam) }
+    }
+}
+
+spec fn can_join(fabric: Fabric, name: Str, loss: Int) -> Bool {
+  fabric.name == name and Int(fabric.usable_width) > loss
 }
 
 pub type Problem = unknown_fabric(Kind) | narrow_fabric(Kind) | too_wide | too_high

@@ -1,4 +1,6 @@
 // What has to be cut for a quilt's borders, binding and backing.
+part quilt_cuts_rules
+
 import ./joining { Joined }
 import ./layout { Cut, Fabric }
 import ./measure { Eighths, inch }
@@ -10,12 +12,25 @@ import ./strips { Side }
 const extra_binding = inch * 10
 
 pub fn from_fabric(whole: Quilt, fabric: Fabric, seam: SeamAllowance) -> List<Cut> {
+  proved require whole.is_within_limits()
+  proved require every each in whole.parts() {
+    if each.is_cut_from(fabric) { each.kind.has_room_in(fabric, seam) }
+  }
+
+  claim never panics
+  claim terminates
+  claim are_cuts_of(result, whole, fabric, Int(seam))
+  claim result.size <= 22
+    and every cut in result { fabric.can_yield(cut) and layout.is_within_limits(cut) }
+
   whole.parts()
     .filter(each => each.is_cut_from(fabric))
     .map(each => cut_for(each.kind, whole, fabric, seam))
 }
 
 fn cut_for(kind: Kind, whole: Quilt, fabric: Fabric, seam: SeamAllowance) -> Cut {
+  proved require whole.is_within_limits() and kind.has_room_in(fabric, seam)
+
   match kind {
     :border(at, width) => border_cut("border {at + 1}", whole.size_with(at), width, fabric, seam)
     :sides(at, width) => sides_cut("border {at + 1} sides", whole.size_with(at), width, seam)
@@ -33,6 +48,11 @@ fn border_cut(
   fabric: Fabric,
   seam: SeamAllowance,
 ) -> Cut {
+  // The strips have as much fabric in them as the border adds to the quilt, less any whole sides.
+  spec added = 2 * Int(width) * (Int(inside.width) + Int(inside.height) + 2 * Int(width))
+  spec in_sides = if fabric.is_directional { 2 * Int(width) * Int(inside.height) } else { 0 }
+  claim area_of(result) >= added - in_sides
+
   (sides, top) = (inside.height + seam * 2, inside.width + width * 2 + seam * 2)
   (joined, length) = if fabric.is_directional {
     (Joined.top_and_bottom(top), top * 2)
@@ -55,6 +75,10 @@ fn sides_cut(label: Name, inside: Dimensions, width: Length, seam: SeamAllowance
 }
 
 fn binding_cut(size: Dimensions, strip_width: Length, fabric: Fabric) -> Cut {
+  // However much the joins use up, the binding goes all the way round.
+  claim result.count * Int(result.width) - (result.count - 1) * Int(result.height)
+    > 2 * (Int(size.width) + Int(size.height))
+
   length = (size.width + size.height) * 2 + extra_binding
   count = joining.strips_needed(length, fabric.usable_width, loss: strip_width)
   full_strips("binding", :binding, strip_width, count, fabric)
@@ -62,6 +86,22 @@ fn binding_cut(size: Dimensions, strip_width: Length, fabric: Fabric) -> Cut {
 
 // A tie isn't rotated.
 fn backing_cut(size: Dimensions, overhang: Overhang, fabric: Fabric, seam: SeamAllowance) -> Cut {
+  proved require Int(size.width) <= 1_000 * 8 and Int(size.height) <= 1_000 * 8
+  proved require 2 * Int(seam) < Int(fabric.usable_width)
+  claim never panics
+
+  spec margins = 2 * (Int(overhang) + Int(seam))
+  claim makes_backing(
+    result,
+    Int(size.width) + margins,
+    Int(size.height) + margins,
+    fabric,
+    Int(seam),
+  )
+
+  // The back never has less fabric in it than the front.
+  claim area_of(result) >= Int(size.width) * Int(size.height)
+
   (width, height) = (size.width + (overhang + seam) * 2, size.height + (overhang + seam) * 2)
   upright = joining.strips_needed(width, fabric.usable_width, loss: seam * 2)
   turned = joining.strips_needed(height, fabric.usable_width, loss: seam * 2)

@@ -32,6 +32,13 @@ pub fn for_design(plan: Design, increment: Increment) -> Quote {
   claim terminates
 
   claim result.increment == increment and result.fabrics.size == plan.fabrics.size
+  claim match plan.quilt {
+    none => result.quilt is none
+    some(whole) => result.quilt is some(size)
+      and Int(size.width) == whole.width_with(whole.borders.size)
+      and Int(size.height) == whole.height_with(whole.borders.size)
+  }
+
   claim every at, quoted in result.fabrics {
     spec fabric = plan.fabrics[at]
     quoted.fabric == fabric.name
@@ -56,11 +63,12 @@ spec fn buys_just_enough(quoted: FabricQuote, increment: Increment) -> Bool {
 }
 
 fn for_fabric(plan: Design, fabric: Fabric, increment: Increment) -> FabricQuote {
+  proved require plan.problem() is none and plan.fabrics.has(fabric)
   claim result.fabric == fabric.name and result.is_directional == fabric.is_directional
   claim are_cuts_of(result.cuts, plan, fabric)
   claim layout.is_sound(result.strips, result.cuts, fabric) and buys_just_enough(result, increment)
 
-  var cuts = cuts_from(plan, fabric)
+  var cuts = block_cuts(plan, fabric)
   if plan.quilt is some(whole) {
     cuts.append(quilt_cuts.from_fabric(whole, fabric, plan.seam_allowance))
   }
@@ -78,21 +86,31 @@ fn for_fabric(plan: Design, fabric: Fabric, increment: Increment) -> FabricQuote
   }
 }
 
+// Whether the cuts are those of the block's pieces, and then those of any quilt.
+spec fn are_cuts_of(cuts: [Cut], plan: Design, fabric: Fabric) -> Bool {
+  whole = plan.quilt else return are_block_cuts(cuts, plan, fabric)
+  count = plan.pieces.filter(each => each.fabric == fabric.name).size
+  count <= cuts.size
+    and are_block_cuts(cuts[..count], plan, fabric)
+    and quilt_cuts.are_cuts_of(cuts[count..], whole, fabric, Int(plan.seam_allowance))
+}
+
 // Whether there's one cut for each piece that uses this fabric, in the design's order, with that
 // piece's label and shape, its size with seam allowances, and its count for the whole quilt.
-spec fn are_cuts_of(cuts: [Cut], plan: Design, fabric: Fabric) -> Bool {
+spec fn are_block_cuts(cuts: [Cut], plan: Design, fabric: Fabric) -> Bool {
   pieces = plan.pieces.filter(each => each.fabric == fabric.name)
   cuts.size == pieces.size and every at, each in pieces {
     cuts[at].label == each.label
       and cuts[at].shape == each.shape
+      and cuts[at].joined is none
       and cuts[at].width == each.cut_size(plan.seam_allowance).width
       and cuts[at].height == each.cut_size(plan.seam_allowance).height
       and cuts[at].count == each.cuts_needed(plan.blocks, fabric.is_directional)
   }
 }
 
-fn cuts_from(plan: Design, fabric: Fabric) -> List<Cut> {
-  claim are_cuts_of(result, plan, fabric)
+fn block_cuts(plan: Design, fabric: Fabric) -> List<Cut> {
+  claim are_block_cuts(result, plan, fabric)
 
   plan.pieces.filter(each => each.fabric == fabric.name).map(each => cut_for(each, plan, fabric))
 }
