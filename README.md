@@ -1,5 +1,5 @@
 # Quilt Yardage Calculator
-An HTTP service, on Postgres, that tells quilters how much of each fabric to buy. A quilter saves a block design. The service adds seam allowances, packs the cut pieces into strips across each fabric's width, and gives the yardage and a cutting chart.
+An HTTP service, on Postgres, that tells quilters how much of each fabric to buy. A quilter saves a block design, and may add the quilt's borders, binding and backing. The service adds seam allowances, packs the cut pieces into strips across each fabric's width, and gives the yardage and a cutting chart.
 
 ## Running it
 Postgres 14 or later has to be installed. This serves http://127.0.0.1:8080, on a development database in data/:
@@ -8,6 +8,8 @@ Postgres 14 or later has to be installed. This serves http://127.0.0.1:8080, on 
     kit/bin/with-database tmp/main
 
 To use your own database, set `DATABASE_URL` and run the program directly. `HOST` and `PORT` say where it listens, and `HOSTS` lists the names that it answers to.
+
+Stop any copies from before there were quilts before you start this one. They would leave a design's quilt out of its quote, and won't start again once the database has been migrated.
 
 ## Using it
 Join, and keep the token:
@@ -33,6 +35,17 @@ Save a design, ask for its yardage at a shop that cuts quarter yards, and downlo
 - A shape is a `square`, a `rectangle` (the only one with a `height`), a `half_square_triangle` (whose width is a short side) or a `quarter_square_triangle` (whose width is the long side).
 - `increment` is in yards, and is 1/8 unless you give one.
 
+To quote the whole quilt, give the design a `quilt`. Each fabric that it names has to be in `fabrics`:
+
+    "quilt": {"width": 60, "height": 72,
+      "borders": [{"fabric": "gold", "width": 2}, {"fabric": "stripe", "width": 5}],
+      "binding": {"fabric": "gold", "strip_width": "2 1/2"},
+      "backing": {"fabric": "gold", "overhang": 4}}
+
+- `width` and `height` are the finished size of the blocks sewn together. The other three are optional, and the innermost border is first.
+- `strip_width` is what's cut, and is 2 1/2 unless you give one. `overhang` is 4 unless you give one.
+- The quote and the chart then have `border 1`, `border 2` and so on, `binding` and `backing`. A one-way print's side borders are cut whole, as `border 1 sides`. The chart's "Then" says how to join the strips, and which lengths to cut from a border. NOTES.md has the rules.
+
 | Route | What it does |
 |-|-|
 | `POST /join`, `POST /login` | Takes a `name` and a `password`, and returns a `token` |
@@ -46,20 +59,24 @@ Save a design, ask for its yardage at a shop that cuts quarter yards, and downlo
 | `GET /designs/:id` | Returns `version` and `design` |
 | `PUT /designs/:id` | Takes the same two back. It gets 409 if another device has saved since that version |
 | `DELETE /designs/:id` | Deletes it |
-| `GET /designs/:id/yardage` | Gives each fabric's `yards`, `cuts` and `strips`. Takes `increment` |
+| `GET /designs/:id/yardage` | Gives each fabric's `yards`, `cuts` and `strips`, and any `quilt`'s finished size. Takes `increment` |
 | `GET /designs/:id/chart.csv` | Downloads the cutting chart. Takes `increment`, and `fabric` for just one |
 
 ## What's proved, and what's tested
 It's proved, of every quote that's worked out from a design, that:
 - A square or a rectangle is cut at its finished size plus the seam allowance on each side. A triangle's square also has the allowance for its slanted seams, rounded up to an eighth.
-- No piece from a directional fabric is rotated.
+- Nothing from a directional fabric is rotated, side borders and backing included.
 - No strip holds pieces wider in total than the usable width, and each is just as long as its longest piece.
 - Each piece has a cut of its own, with its label and shape, and its fabric's strips hold exactly as many as all the blocks need. A square yields two half-square triangles or four quarter-square ones, but only one of either in a one-way print.
-- The yardage is the fewest whole increments that cover the total length of the strips.
+- Each border, the binding and the backing have strips across the whole usable width of their fabric. Once joined, those are never too small for it, and one fewer would be. A one-way print's border also has its two whole sides, at their finished size plus the seam allowance on each side.
+- A backing is rotated just when its fabric is plain and that takes less. No other joined strip is.
+- The quilt's finished size is that of its blocks with all of its borders.
+- A fabric's yardage is the fewest whole increments that cover the total length of all its strips.
 
 It's also proved that:
+- A quilt passes the check for saving just when it finishes within 1,000 inches either way, and each of its fabrics is listed, is wider than one of its joins uses up, and has room for any side that's cut whole.
 - Working out a quote always ends and never panics, for any design that's accepted, up to the largest.
-- A chart's rows list each fabric that they're given, and each of its strips, once. Every cell says what the quote does, under the right heading. So the strips that it says to cut never come to more than it says to buy, and it never says to rotate a piece of a one-way print. The proof stops where the rows are handed to the CSV library.
+- A chart's rows list each fabric that they're given, and each of its strips, once. Every cell says what the quote does, under the right heading, and "Then" gives the joins and the border lengths that the strips were counted for. So the strips that it says to cut never come to more than it says to buy, and it never says to rotate a piece of a one-way print. The proof stops where the rows are handed to the CSV library.
 - A length or a yardage is written exactly, and one that's accepted is read exactly, with no rounding.
 - Every route reads and writes designs only as a quilter who is signed in, and the compiler refuses any other way to their tables. The proof stops at the server library, which hands each route its own caller, and writes the SQL that picks out that quilter's rows. It doesn't cover migrations, or a route that keeps a caller or a design for a later request, which none does.
 - A design is only saved over by a save that gives its latest version, and such a save doesn't bring back a deleted one. That trusts the library to lock, load and store the rows, and the route to pass on the version that was sent. Deleting needs no version.
@@ -68,6 +85,7 @@ These are only tested:
 - That another quilter really can't see or change a design, and that no reply to them, not even an id or a refusal, shows that it exists. How long a reply takes isn't compared.
 - That a phone which has been signed out stays out, on every copy of the server, and that your password signs it out even while it's being used against you. That a sign-in ends after 30 days, and that a 21st ends the least recently used.
 - That a design is saved whole and reads back the same, through crashes, retries and two devices saving at once, and that its id is never used again.
+- That a quilt is saved, revised and removed with its design, that one which can't be made gets 400 naming the right field, and that a design from before there were quilts still opens. The defaults for `strip_width` and `overhang` are tested too.
 - That a quilter who makes changes without end is slowed down. It's proved that every route which changes designs takes the caller that has this limit.
 - That every length is accepted as a decimal, a fraction or a mixed number.
 - That a route quotes the design, the increment and the fabric that were asked for, and turns the quote into JSON or CSV.
