@@ -74,7 +74,7 @@ It's proved, of every quote that's worked out from a design, that:
 - A fabric's yardage is the fewest whole increments that cover the total length of all its strips.
 
 It's also proved that:
-- A quilt passes the check for saving just when it finishes within 1,000 inches either way, and each of its fabrics is listed, is wider than one of its joins uses up, and has room for any side that's cut whole.
+- A quilt whose sizes and counts are in range passes the check for saving just when it finishes within 1,000 inches either way, and each of its fabrics is listed, is wider than one of its joins uses up, and has room for any side that's cut whole.
 - Working out a quote always ends and never panics, for any design that's accepted, up to the largest.
 - A chart's rows list each fabric that they're given, and each of its strips, once. Every cell says what the quote does, under the right heading, and "Then" gives the joins and the border lengths that the strips were counted for. So the strips that it says to cut never come to more than it says to buy, and it never says to rotate a piece of a one-way print. The proof stops where the rows are handed to the CSV library.
 - A length or a yardage is written exactly, and one that's accepted is read exactly, with no rounding.
