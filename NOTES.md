@@ -1,17 +1,18 @@
 # Notes
 
 ## Open questions about the spec
-None.
+- What should a seamless border in a one-way print do? The ticket puts all four lengths along the bolt, but that would rotate the top and bottom, which SPEC.md and rule 2 forbid. So for now those two are cut whole across the fabric, and the design gets 400 if they're too long for that, as they are for most bed quilts. Allowing them along the bolt would need an exception to rule 2, and the print would run sideways there.
 
 ## Rules that must always hold
 1. Every piece I cut is its finished size plus the seam allowance on each side, in exact eighths of an inch. A binding has no finished size, and is cut at the width that I give.
-2. Nothing from my one-way print is rotated, side borders and backing included.
+2. Nothing from my one-way print is rotated, borders and backing included.
 3. No strip holds pieces wider in total than my fabric's usable width.
 4. The strips hold every piece that my quilt needs.
 5. I'm never told to buy less than all of a fabric's strips.
 6. Nobody but me can see or change my designs.
 7. With my password I can always sign my lost phone out, and then it can't get back in without my password.
 8. Once joined, my strips are never too small for the border, binding or backing that they're for, and one fewer would be.
+9. Each of my seamless border's four lengths is cut in one piece, at its full size.
 
 ## Other rules
 - A design is refused with 400 if two fabrics have exactly the same name, or a piece names a fabric that isn't listed.
@@ -36,13 +37,16 @@ None.
 - A save that's repeated with the same `idempotency-key` header within a day gets the first reply, and isn't made twice. After that it's a new save.
 
 ### The whole quilt
-- Each border, the binding and the backing get their own strips, cut across the whole usable width. A straight join uses up two seam allowances.
-- A border's sides go on first, as long as the quilt is high so far, and its top and bottom then span the new width. All four are cut from one length, joined straight. In a one-way print only the top and bottom are, and each side is cut whole along the bolt and packed with the block's pieces.
+- Each border that isn't seamless, the binding and the backing get their own strips, cut across the whole usable width. A straight join uses up two seam allowances.
+- A border's sides go on first, as long as the quilt is high so far, and its top and bottom then span the new width. Unless it's seamless, all four are cut from one length, joined straight. In a one-way print only the top and bottom are, and each side is cut whole along the bolt and packed with the block's pieces.
+- A seamless border's four lengths are packed with the block's pieces, each along the bolt even if it would fit across. So its top and bottom are marked rotated. In a one-way print those two lie across the fabric instead, and aren't rotated.
 - The binding goes round the finished quilt, plus 10 inches. Its joins are diagonal, and each uses up one strip width, in a one-way print too.
 - The backing covers the finished quilt, plus the overhang and the seam allowance on each side. Its panels are as long as it's high, joined straight, side by side. In a plain fabric they're as long as it's wide, and marked rotated, if that takes less before any rounding. No other joined strip is marked rotated.
 - Each fabric is rounded up once, over everything that's cut from it.
 - A fabric's `cuts` has the block's pieces, then the borders from the innermost, the binding and the backing. These are rectangles, and a joined one's `count` is its number of strips. Like any rotated cut's, a rotated backing's `height` is what lies across the fabric.
+- A seamless border's cuts are `border 1 sides` and then `border 1 top and bottom`. Each has a `count` of 2, the size that it has as it lies in the quilt, with its seam allowances, and an empty "Then".
 - The chart doesn't say to join a single strip.
 - A quilt has at most ten borders, an overhang of 0 to 12 inches, and a finished size of at most 1,000 inches either way. If it's larger, the 400 names `quilt.width` or `quilt.height`.
-- A border, a binding or a backing gets 400, naming its `fabric`, if that isn't listed or is no wider than one join would use up, even if no join is needed. A border gets 400, naming its `width`, if its one-way print is too narrow for a side.
-- A quilt reads back with its defaults filled in. A revision with no `quilt` removes it.
+- A border, a binding or a backing gets 400, naming its `fabric`, if that isn't listed or is no wider than one join would use up, even if no join is needed. A seamless border has no joins, so only the first applies to it.
+- A border that's seamless or in a one-way print gets 400, naming its `width`, if its fabric is too narrow for a side. If the sides fit, but a seamless top and bottom are too long to lie across their one-way print, the 400 names `is_seamless`.
+- A quilt reads back with its defaults filled in, even one that was saved before `is_seamless` existed. A revision with no `quilt` removes it.
