@@ -101,6 +101,6 @@ fn joining_steps(joined: Joined, strip_count: Size) -> Text {
     :border(sides, top) => "{first}cut two lengths of {inches(sides)} and two of {inches(top)}"
     :top_and_bottom(top) => "{first}cut two lengths of {inches(top)}"
     :binding => if strip_count > 1 { "join end to end with diagonal seams" } else { "" }
-    :backing(_) => if strip_count > 1 { "join side by side with straight seams" } else { "" }
+    :backing => if strip_count > 1 { "join side by side with straight seams" } else { "" }
   }
 }

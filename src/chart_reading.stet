@@ -56,7 +56,7 @@ spec fn says_how_to_join(text: [u8], joined: Joined, strip_count: Int) -> Bool {
 
   match joined {
     :binding => text == if is_single { "" } else { "join end to end with diagonal seams" }
-    :backing(_) => text == if is_single { "" } else { "join side by side with straight seams" }
+    :backing => text == if is_single { "" } else { "join side by side with straight seams" }
     :top_and_bottom(top) => text.starts_with(start) and says_inches(text[start.size..], Int(top))
     :border(sides, top) =>
       text.starts_with(start) and says_both(text[start.size..], Int(sides), Int(top))

@@ -2,13 +2,7 @@
 import ./measure { Eighths }
 
 // What the strips are joined to make. A border's are then cut into two of each length.
-pub type Joined =
-  | border(sides: Eighths, top: Eighths)
-  | top_and_bottom(Eighths)
-  | binding
-  | backing(is_rotated: Bool)
-
-pub fn Joined.is_rotated(self) -> Bool { self is :backing(true) }
+pub type Joined = border(sides: Eighths, top: Eighths) | top_and_bottom(Eighths) | binding | backing
 
 // What some strips measure once they're joined.
 spec fn joined_length(count: Int, usable_width: Int, loss: Int) -> Int {

@@ -9,6 +9,9 @@ import ./strips { Run, Side, Strip }
 // A fabric whose print runs one way is directional.
 pub data Fabric is Json, Row { name: Name, usable_width: Length, is_directional: Bool }
 
+// Which way a cut has to lie on its fabric. With `either_way`, the layout chooses.
+pub type Lie = either_way | as_drawn | rotated
+
 // `count` rectangles to cut. As it's drawn, `width` runs across the fabric. If they're `joined`,
 // each is a whole strip.
 pub data Cut {
@@ -17,10 +20,14 @@ pub data Cut {
   width: Side,
   height: Side,
   count: Size,
+  lie: Lie = :either_way,
   joined: Joined? = none,
 }
 
-pub Cut is Json { skip joined }
+pub Cut is Json {
+  skip lie
+  skip joined
+}
 
 pub fn Fabric.has_room_for(self, width: Eighths, height: Eighths) -> Bool {
   // There's room just when some way that it may lie is narrow enough.
@@ -32,21 +39,18 @@ pub fn Fabric.has_room_for(self, width: Eighths, height: Eighths) -> Bool {
   width <= @usable_width or (not @is_directional and height <= @usable_width)
 }
 
-// Strips that are joined lie just one way, across the whole width. Others may lie any way that
-// fits.
 pub fn Fabric.can_yield(self, cut: Cut) -> Bool {
-  joined = cut.joined else return @has_room_for(cut.width, cut.height)
-  if joined.is_rotated() {
-    not @is_directional and cut.height == @usable_width
-  } else {
-    cut.width == @usable_width
+  match cut.lie {
+    :either_way => @has_room_for(cut.width, cut.height)
+    :as_drawn => cut.width <= @usable_width
+    :rotated => not @is_directional and cut.height <= @usable_width
   }
 }
 
 // Whether a run is of the cut that it names, at that cut's size, and says truly how it lies.
 pub spec fn is_true_to(run: Run, cuts: [Cut]) -> Bool {
   cuts.get(run.cut) is some(cut)
-    and (if cut.joined is some(joined) { run.is_rotated == (joined is :backing(true)) })
+    and (cut.lie is :either_way or run.is_rotated == (cut.lie is :rotated))
     and if run.is_rotated {
       run.across == cut.height and run.along == cut.width
     } else {
@@ -126,7 +130,7 @@ fn lay_out_by(policy: Policy, cuts: [Cut], fabric: Fabric) -> List<Strip> {
 }
 
 fn should_rotate(policy: Policy, cut: Cut, fabric: Fabric) -> Bool {
-  if cut.joined is some(joined) { return joined.is_rotated() }
+  if cut.lie is not :either_way { return cut.lie is :rotated }
   if fabric.is_directional or cut.height > fabric.usable_width { return false }
   if cut.width > fabric.usable_width { return true }
   match policy {

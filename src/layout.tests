@@ -32,6 +32,13 @@ test "a border that's wider than the fabric is cut along the bolt" {
   expect not fabric_of(false).has_room_for(inch * 41, inch * 41)
 }
 
+test "a cut that has to lie one way does, though the other is shorter" {
+  upright = Cut { ..cut_of(2, 20, 4), lie: :as_drawn }
+  turned = Cut { ..cut_of(20, 2, 4), lie: :rotated }
+  expect inches_needed([each(upright, turned)], false) == 20
+  expect fabric_of(true).can_yield(upright) and not fabric_of(true).can_yield(turned)
+}
+
 type Small = Int where 1 <= it <= 40
 
 test "a layout covers its pieces' area, and is never longer for being free to rotate" (

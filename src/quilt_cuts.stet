@@ -2,7 +2,7 @@
 part quilt_cuts_rules
 
 import ./joining { Joined }
-import ./layout { Cut, Fabric }
+import ./layout { Cut, Fabric, Lie }
 import ./measure { Eighths, inch }
 import ./piece { Length, Name, SeamAllowance }
 import ./quilt { Dimensions, Kind, Overhang, Quilt }
@@ -71,6 +71,7 @@ fn sides_cut(label: Name, inside: Dimensions, width: Length, seam: SeamAllowance
     width: width + seam * 2,
     height: inside.height + seam * 2,
     count: 2,
+    lie: :as_drawn,
   }
 }
 
@@ -106,15 +107,22 @@ fn backing_cut(size: Dimensions, overhang: Overhang, fabric: Fabric, seam: SeamA
   upright = joining.strips_needed(width, fabric.usable_width, loss: seam * 2)
   turned = joining.strips_needed(height, fabric.usable_width, loss: seam * 2)
   if not fabric.is_directional and width * turned < height * upright {
-    full_strips("backing", :backing(is_rotated: true), width, turned, fabric)
+    full_strips("backing", :backing, width, turned, fabric, lie: :rotated)
   } else {
-    full_strips("backing", :backing(is_rotated: false), height, upright, fabric)
+    full_strips("backing", :backing, height, upright, fabric)
   }
 }
 
 // These fill the usable width, so nothing else is packed into their strips.
-fn full_strips(label: Name, joined: Joined, along: Side, count: Size, fabric: Fabric) -> Cut {
+fn full_strips(
+  label: Name,
+  joined: Joined,
+  along: Side,
+  count: Size,
+  fabric: Fabric,
+  lie: Lie = :as_drawn,
+) -> Cut {
   across = fabric.usable_width
-  (width, height) = if joined.is_rotated() { (along, across) } else { (across, along) }
-  Cut { label, shape: :rectangle, width, height, count, joined }
+  (width, height) = if lie is :rotated { (along, across) } else { (across, along) }
+  Cut { label, shape: :rectangle, width, height, count, lie, joined }
 }

@@ -25,11 +25,13 @@ spec fn is_cut_for(cut: Cut, kind: Kind, whole: Quilt, fabric: Fabric, seam: Int
       )
     :sides(at, border_width) => cut.label.bytes == "border " + decimal(at + 1) + " sides"
       and cut.joined is none
+      and cut.lie is :as_drawn
       and cut.count == 2
       and Int(cut.width) == Int(border_width) + 2 * seam
       and Int(cut.height) == whole.height_with(at) + 2 * seam
     :binding(strip_width) => cut.label == "binding"
       and cut.joined is some(:binding)
+      and cut.lie is :as_drawn
       and cut.height == strip_width
       and joins_to(cut.count, cut.width, 2 * (width + height) + 10 * 8, Int(strip_width), fabric)
     :backing(overhang) => cut.label == "backing"
@@ -57,7 +59,7 @@ spec fn makes_border(
   fabric: Fabric,
   seam: Int,
 ) -> Bool {
-  Int(cut.height) == border_width + 2 * seam and match cut.joined {
+  cut.lie is :as_drawn and Int(cut.height) == border_width + 2 * seam and match cut.joined {
     some(:border(sides, top)) => not fabric.is_directional
       and Int(sides) == height + 2 * seam
       and Int(top) == width + 2 * border_width + 2 * seam
@@ -72,15 +74,15 @@ spec fn makes_border(
 // The panels cover `width` by `height`. They're rotated just when that's allowed and takes less.
 spec fn makes_backing(cut: Cut, width: Int, height: Int, fabric: Fabric, seam: Int) -> Bool {
   usable = Int(fabric.usable_width)
-  match cut.joined {
-    some(:backing(false)) => Int(cut.height) == height
+  cut.joined is some(:backing) and match cut.lie {
+    :as_drawn => Int(cut.height) == height
       and joins_to(cut.count, cut.width, width, 2 * seam, fabric)
       and every turned: Int {
         if not fabric.is_directional and joining.is_just_enough(turned, height, usable, 2 * seam) {
           cut.count * height <= turned * width
         }
       }
-    some(:backing(true)) => not fabric.is_directional
+    :rotated => not fabric.is_directional
       and Int(cut.width) == width
       and joins_to(cut.count, cut.height, height, 2 * seam, fabric)
       and every upright: Int {
@@ -88,7 +90,7 @@ spec fn makes_backing(cut: Cut, width: Int, height: Int, fabric: Fabric, seam: I
           cut.count * width < upright * height
         }
       }
-    else => false
+    :either_way => false
   }
 }
 

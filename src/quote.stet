@@ -102,6 +102,7 @@ spec fn are_block_cuts(cuts: [Cut], plan: Design, fabric: Fabric) -> Bool {
   cuts.size == pieces.size and every at, each in pieces {
     cuts[at].label == each.label
       and cuts[at].shape == each.shape
+      and cuts[at].lie is :either_way
       and cuts[at].joined is none
       and cuts[at].width == each.cut_size(plan.seam_allowance).width
       and cuts[at].height == each.cut_size(plan.seam_allowance).height
