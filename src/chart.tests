@@ -158,6 +158,79 @@ test "a border may be wider than a plain fabric" {
     .starts_with("red||7|60 1/2 in|border 1|1|40 in|60 1/2 in|no|")
 }
 
+fn seamless(width: Length, height: Length, border_width: Length) -> Quilt {
+  Quilt {
+    width,
+    height,
+    borders: [Border { fabric: "red", width: border_width, is_seamless: true }],
+  }
+}
+
+test "a seamless border's four lengths are cut whole along the bolt" {
+  expect quilt_rows(seamless(inch * 84, inch * 84, inch * 4)) == [
+    "red|2 5/8 yd||||||||",
+    "red||1|92 1/2 in|border 1 top and bottom|2|4 1/2 in|92 1/2 in|yes|",
+    "red||||border 1 sides|2|4 1/2 in|84 1/2 in|no|",
+  ]
+}
+
+test "the block's pieces fill the width that's left beside a seamless border" {
+  plan = Design {
+    name: "Squares",
+    blocks: 18,
+    fabrics: [Fabric { name: "red", usable_width: inch * 40, is_directional: false }],
+    pieces: [Piece { label: "A", fabric: "red", shape: :square, width: inch * 5, per_block: 1 }],
+    quilt: seamless(inch * 84, inch * 84, inch * 4),
+  }
+
+  expect rows_of(plan)[1..] == [
+    "red|2 7/8 yd||||||||",
+    "red||1|92 1/2 in|border 1 top and bottom|2|4 1/2 in|92 1/2 in|yes|",
+    "red||||border 1 sides|2|4 1/2 in|84 1/2 in|no|",
+    "red||||A|4|5 1/2 in|5 1/2 in|no|",
+    "red||2|5 1/2 in|A|7|5 1/2 in|5 1/2 in|no|",
+  ]
+}
+
+test "a seamless border takes a second strip once its four lengths don't fit side by side" {
+  expect quilt_rows(seamless(inch * 60, inch * 72, inch * 9 + 4)) == [
+    "red|2 1/4 yd||||||||",
+    "red||1|79 1/2 in|border 1 top and bottom|2|10 in|79 1/2 in|yes|",
+    "red||||border 1 sides|2|10 in|72 1/2 in|no|",
+  ]
+  expect quilt_rows(seamless(inch * 60, inch * 72, inch * 10)) == [
+    "red|4 1/4 yd||||||||",
+    "red||1|80 1/2 in|border 1 top and bottom|2|10 1/2 in|80 1/2 in|yes|",
+    "red||||border 1 sides|1|10 1/2 in|72 1/2 in|no|",
+    "red||1|72 1/2 in|border 1 sides|1|10 1/2 in|72 1/2 in|no|",
+  ]
+}
+
+test "a seamless border lies along the bolt even if it would fit across" {
+  expect quilt_rows(seamless(inch * 20, inch * 30, inch * 2)) == [
+    "red|7/8 yd||||||||",
+    "red||1|30 1/2 in|border 1 sides|2|2 1/2 in|30 1/2 in|no|",
+    "red||||border 1 top and bottom|2|2 1/2 in|24 1/2 in|yes|",
+  ]
+}
+
+test "a seamless border may be as wide as its fabric" {
+  expect quilt_rows(seamless(inch * 10, inch * 10, inch * 39 + 4)) == [
+    "red|5 5/8 yd||||||||",
+    "red||2|89 1/2 in|border 1 top and bottom|1|40 in|89 1/2 in|yes|",
+    "red||2|10 1/2 in|border 1 sides|1|40 in|10 1/2 in|no|",
+  ]
+}
+
+test "a one-way print's seamless top and bottom are cut whole across it, and not rotated" {
+  expect quilt_rows(seamless(inch * 20, inch * 30, inch * 2), is_directional: true) == [
+    "red|1 yd||||||||",
+    "red||1|30 1/2 in|border 1 sides|2|2 1/2 in|30 1/2 in|no|",
+    "red||||border 1 top and bottom|1|24 1/2 in|2 1/2 in|no|",
+    "red||1|2 1/2 in|border 1 top and bottom|1|24 1/2 in|2 1/2 in|no|",
+  ]
+}
+
 fn backed(width: Length, height: Length) -> Quilt {
   Quilt { width, height, backing: Backing { fabric: "red" } }
 }

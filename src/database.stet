@@ -73,5 +73,9 @@ pub Migrations is db.Schema {
     // A quilt is small, and is only read or saved whole. An older build would leave it out of a
     // quote, and so say to buy too little.
     db.step("add_design_quilt", "alter table design add column quilt jsonb").block_rollback(),
+
+    // No table changes, but an older build would quote a seamless border as joined strips, and so
+    // say to buy too little.
+    db.step("allow_seamless_borders", "select 1 as seamless_borders").block_rollback(),
   ]
 }

@@ -88,6 +88,21 @@ pub fn Design.check(self, path: Str = "") {
         code: "too_wide",
       ),
     )
+    :in_quilt(:narrow_fabric(:seamless_sides(at, _))) => (
+      "quilt.borders[{at}].width",
+      error.bad_request(
+        "with its seam allowances, this seamless border is wider than its fabric",
+        code: "too_wide",
+      ),
+    )
+    // The sides were checked first, so only a one-way print gets here.
+    :in_quilt(:narrow_fabric(:seamless_top_and_bottom(at, _))) => (
+      "quilt.borders[{at}].is_seamless",
+      error.bad_request(
+        "this border's top and bottom are too long to cut whole without rotating its one-way print",
+        code: "too_wide",
+      ),
+    )
     :in_quilt(:narrow_fabric(kind)) => (
       "quilt.{kind.field()}.fabric",
       error.bad_request("one join would use up this fabric's whole width", code: "too_narrow"),

@@ -80,7 +80,7 @@ pub spec fn is_within_limits(cut: Cut) -> Bool {
   Int(cut.width) <= max_side and Int(cut.height) <= max_side and cut.count <= max_count
 }
 
-// That's 500 pieces, ten borders with their sides, a binding and a backing.
+// That's 500 pieces, two cuts for each of ten borders, a binding and a backing.
 spec fn is_bounded(cuts: [Cut]) -> Bool {
   cuts.size <= 522 and every cut in cuts { is_within_limits(cut) }
 }

@@ -1,5 +1,6 @@
 // These tests run the real server beside an empty database, on a simulated network and clock.
 import csv
+import error
 import json
 import keys { FakeKeys }
 import sql
@@ -598,6 +599,11 @@ fn red_borders(count: Size, width: Str, size: Str = `"width":9,"height":9`) -> T
   "\{{size},\"borders\":[{List.filled(count, border).join(",")}]}"
 }
 
+// `is_seamless` is the JSON to send for that field of each border.
+fn with_seamless(quilt_json: Str, is_seamless: Str = "true") -> Text {
+  quilt_json.replace(`{"fabric":"red",`, `{"fabric":"red","is_seamless":` + is_seamless + ",")
+}
+
 test "a quilt that can't be made is refused, new or revised, with the field at fault" {
   with_server(() => {
     ann = join("ann")
@@ -618,6 +624,21 @@ test "a quilt that can't be made is refused, new or revised, with the field at f
         red_quilt(red_borders(2, "4").replace(`,{"fabric":"red"`, `,{"fabric":"navy"`)),
         "borders[1].fabric",
       ),
+      (
+        red_quilt(with_seamless(red_borders(1, "39 5/8", `"width":10,"height":10`))),
+        "borders[0].width",
+      ),
+      (
+        red_quilt(with_seamless(red_borders(1, "39 5/8")), is_directional: true),
+        "borders[0].width",
+      ),
+      (red_quilt(with_seamless(red_borders(1, "4")), "1/2"), "borders[0].width"),
+      (
+        red_quilt(with_seamless(red_borders(2, "8")), is_directional: true),
+        "borders[1].is_seamless",
+      ),
+      (red_quilt(with_seamless(red_borders(1, "4")).replace("red", "navy")), "borders[0].fabric"),
+      (red_quilt(with_seamless(red_borders(1, "4"), `"yes"`)), "borders[0].is_seamless"),
       (red_quilt(red_borders(11, "1")), "borders"),
       (red_quilt(red_borders(1, "4", `"width":"992 1/8","height":10`)), "width"),
       (red_quilt(red_borders(10, "4", `"width":10,"height":"920 1/8"`)), "height"),
@@ -670,6 +691,92 @@ test "a rotated backing is given as any rotated cut is" {
   })
 }
 
+test "a seamless border's cuts are given as they lie in the quilt" {
+  with_server(() => {
+    ann = join("ann")
+    whole = red_borders(1, "4", `"width":84,"height":84`)
+    expected = """
+      \{"increment":"1/8","quilt":\{"width":"92","height":"92"},"fabrics":[
+      \{"fabric":"red","is_directional":false,"yards":"2 5/8","strips_length":"92 1/2","cuts":[
+      \{"label":"border 1 sides","shape":"rectangle","width":"4 1/2","height":"84 1/2","count":2},
+      \{"label":"border 1 top and bottom","shape":"rectangle","width":"92 1/2","height":"4 1/2","count":2}],
+      "strips":[\{"length":"92 1/2","copies":1,"runs":[
+      \{"cut":1,"across":"4 1/2","along":"92 1/2","is_rotated":true,"count":2},
+      \{"cut":0,"across":"4 1/2","along":"84 1/2","is_rotated":false,"count":2}]}]}]}
+      """
+    expect quote_of(ann, red_quilt(with_seamless(whole))).body == expected.replace("\n", "")
+
+    joined = quote_of(ann, red_quilt(whole))
+    expect joined.int_at("fabrics.0.cuts.0.count") == 9
+      and joined.text_at("fabrics.0.yards") == "1 1/8"
+    expect quote_of(ann, red_quilt(with_seamless(whole, "false"))).body == joined.body
+  })
+}
+
+fn quote_of(quilter: TestClient, design_json: Str) -> Reply {
+  quilter.get("/designs/{quilter.post("/designs", design_json).int_at("id")}/yardage")
+}
+
+test "each border chooses whether it's seamless, and that's saved and revised with the design" {
+  with_server(() => {
+    ann = join("ann")
+    sent = red_quilt("""
+      \{"width":60,"height":72,"binding":\{"fabric":"red"},
+      "borders":[\{"fabric":"red","width":2},\{"fabric":"red","width":5,"is_seamless":true}]}
+      """)
+    path = "/designs/{ann.post("/designs", sent).int_at("id")}"
+    kill()
+    start([])
+    expect ann.get(path).json_at("design.quilt.borders.0.is_seamless") == "false"
+    expect ann.get(path).json_at("design.quilt.borders.1.is_seamless") == "true"
+
+    quoted = ann.get("{path}/yardage")
+    expect quoted.json_at("quilt") == `{"width":"74","height":"86"}`
+    expect quoted.text_at("fabrics.0.strips_length") == "116 1/2"
+    expect List.filled_by(
+      quoted.int_at("fabrics.0.cuts.size"),
+      at => quoted.text_at("fabrics.0.cuts.{at}.label"),
+    ) == ["border 1", "border 2 sides", "border 2 top and bottom", "binding"]
+    expect csv.rows(ann.get("{path}/chart.csv").body, ',').map(row => row.join("|"))[1..] == [
+      "red|3 1/4 yd||||||||",
+      "red||1|76 1/2 in|border 2 sides|2|5 1/2 in|76 1/2 in|no|",
+      "red||||border 2 top and bottom|2|5 1/2 in|74 1/2 in|yes|",
+      "red||7|2 1/2 in|border 1|1|40 in|2 1/2 in|no|join end to end with straight seams, then cut two lengths of 72 1/2 in and two of 64 1/2 in",
+      "red||9|2 1/2 in|binding|1|40 in|2 1/2 in|no|join end to end with diagonal seams",
+    ]
+
+    expect ann.put(path, revision(1, sent.replace("true", "false"))).status() == 200
+    revised = ann.get("{path}/yardage")
+    expect revised.text_at("fabrics.0.strips_length") == "84"
+      and revised.text_at("fabrics.0.yards") == "2 3/8"
+  })
+}
+
+test "a border that was saved before any could be seamless isn't, and can be revised or deleted" {
+  old_rows: Sql = """
+    insert into st_member (id, name, login_name, stamp) values ('a', 'ann', 'ann', '');
+    insert into design select 'a', id, 1, 'Red', 1, '1/4',
+      '\{"width":"84","height":"84","borders":[\{"fabric":"red","width":"4"}]}'
+      from generate_series(1, 2) id;
+    insert into fabric select 'a', id, 0, 'red', '40', false from design
+    """
+  test_db.run(main, database.Migrations.steps[..8], inserts: [old_rows], () => {
+    with Db = test_db.of_scene() {
+      ann = test_db.owner("a")
+      whole = red_borders(1, "4", `"width":84,"height":84`)
+      expect db.transaction(tx => saved.find(edit tx, ann, 1))
+        == json.decode<saved.Versioned>(revision(1, red_quilt(with_seamless(whole, "false"))))
+
+      edited = json.decode<saved.Versioned>(revision(1, red_quilt(with_seamless(whole))))
+      expect db.transaction(tx => saved.revise(edit tx, ann, 1, edited)).version == 2
+      expect db.transaction(tx => saved.find(edit tx, ann, 1)).design == edited.design
+
+      db.transaction(tx => saved.remove(edit tx, ann, 2))
+      expect db.transaction(tx => saved.find(edit tx, ann, 2)) fails error.Error { status: 404, .. }
+    }
+  })
+}
+
 const friendship_star: Str = """
   \{"name":"Friendship Star","blocks":30,"seam_allowance":"1/4","fabrics":[
   \{"name":"gold","usable_width":40,"is_directional":false},
@@ -699,7 +806,8 @@ test "a Friendship Star is quoted with its whole quilt, and as before once that'
     expect ann.put(path, revision(1, with_quilt(friendship_star, whole))).status() == 200
     expect ann.get(path).json_at("design.quilt")
       == """
-        \{"width":"60","height":"72","borders":[\{"fabric":"gold","width":"2"},\{"fabric":"stripe","width":"5"}],
+        \{"width":"60","height":"72","borders":[\{"fabric":"gold","width":"2","is_seamless":false},
+        \{"fabric":"stripe","width":"5","is_seamless":false}],
         "binding":\{"fabric":"gold","strip_width":"2 1/2"},"backing":\{"fabric":"cream","overhang":"4"}}
         """.replace("\n", "")
 
@@ -734,7 +842,8 @@ test "a Friendship Star is quoted with its whole quilt, and as before once that'
 // A Sawtooth Star with every part of a quilt.
 fn whole_star(name: Str) -> Text {
   with_quilt(star_named(name), """
-    \{"width":72,"height":84,"borders":[\{"fabric":"red/white stripe","width":4}],
+    \{"width":72,"height":84,"borders":[\{"fabric":"red/white stripe","width":4},
+    \{"fabric":"cream","width":2,"is_seamless":true}],
     "binding":\{"fabric":"cream","strip_width":2},"backing":\{"fabric":"cream","overhang":3}}
     """)
 }

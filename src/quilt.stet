@@ -5,7 +5,8 @@ import ./measure { Eighths, inch }
 import ./piece { Length, Name, SeamAllowance }
 import ./strips { Side }
 
-pub data Border is Json { fabric: Name, width: Length }
+// A seamless border's four lengths are each cut whole, and not from joined strips.
+pub data Border is Json { fabric: Name, width: Length, is_seamless: Bool = false }
 
 type Borders = List<Border> where it.size <= 10, "must have at most 10 borders"
 
@@ -54,10 +55,13 @@ pub fn Quilt.finished_size(self) -> Dimensions { @size_with(@borders.size) }
 // Something to cut for a quilt, besides its blocks.
 pub data Part { fabric: Name, kind: Kind }
 
-// A border's `sides` are a part of their own only in a one-way print, where they're cut whole.
+// A joined border's `sides` are a part of their own only in a one-way print, where they're cut
+// whole.
 pub type Kind =
   | border(at: Size, width: Length)
   | sides(at: Size, width: Length)
+  | seamless_sides(at: Size, width: Length)
+  | seamless_top_and_bottom(at: Size, width: Length)
   | binding(strip_width: Length)
   | backing(Overhang)
 
@@ -70,8 +74,15 @@ pub fn Quilt.parts(self) -> List<Part> {
   claim result.size
     == end + (if @binding is none { 0 } else { 1 }) + (if @backing is none { 0 } else { 1 })
   claim every at, border in @borders {
-    result[2 * at] == Part { fabric: border.fabric, kind: :border(at, border.width) }
-      and result[2 * at + 1] == Part { fabric: border.fabric, kind: :sides(at, border.width) }
+    spec (first, second) = (result[2 * at], result[2 * at + 1])
+    first.fabric == border.fabric
+      and second.fabric == border.fabric
+      and if border.is_seamless {
+        first.kind == :seamless_sides(at, border.width)
+          and second.kind == :seamless_top_and_bottom(at, border.width)
+      } else {
+        first.kind == :border(at, border.width) and second.kind == :sides(at, border.width)
+      }
   }
 
   claim if @binding is some(binding) {
@@ -84,8 +95,14 @@ pub fn Quilt.parts(self) -> List<Part> {
 
   var parts = List<Part>()
   for at, border in @borders {
-    parts.push(Part { fabric: border.fabric, kind: :border(at, border.width) })
-    parts.push(Part { fabric: border.fabric, kind: :sides(at, border.width) })
+    (first, second) = if border.is_seamless {
+      (Kind.seamless_sides(at, border.width), Kind.seamless_top_and_bottom(at, border.width))
+    } else {
+      (Kind.border(at, border.width), Kind.sides(at, border.width))
+    }
+
+    parts.push(Part { fabric: border.fabric, kind: first })
+    parts.push(Part { fabric: border.fabric, kind: second })
   }
 
   if @binding is some(binding) {
@@ -106,17 +123,23 @@ pub fn Part.is_cut_from(self, fabric: Fabric) -> Bool {
 // Where a part is in its quilt's JSON.
 pub fn Kind.field(self) -> Text {
   match self {
-    :border(at, _) | :sides(at, _) => "borders[{at}]"
+    :border(at, _) | :sides(at, _) | :seamless_sides(at, _) | :seamless_top_and_bottom(at, _) =>
+      "borders[{at}]"
     :binding(_) => "binding"
     :backing(_) => "backing"
   }
 }
 
-// Strips have to be wider than a join uses up, or adding one would gain nothing.
-pub fn Kind.has_room_in(self, fabric: Fabric, seam: SeamAllowance) -> Bool {
+// Strips have to be wider than a join uses up, or adding one would gain nothing. A top and a bottom
+// can't be rotated to lie along a one-way print, so there they have to fit across it.
+pub fn Kind.has_room_in(self, whole: Quilt, fabric: Fabric, seam: SeamAllowance) -> Bool {
   match self {
     :border(_, _) | :backing(_) => seam * 2 < fabric.usable_width
-    :sides(_, width) => width + seam * 2 <= fabric.usable_width
+    :sides(_, width) | :seamless_sides(_, width) => width + seam * 2 <= fabric.usable_width
+    :seamless_top_and_bottom(at, width) => {
+      across = if fabric.is_directional { whole.size_with(at).width + width * 2 } else { width }
+      across + seam * 2 <= fabric.usable_width
+    }
     :binding(strip_width) => strip_width < fabric.usable_width
   }
 }
@@ -128,11 +151,8 @@ pub spec fn Quilt.is_within_limits(self) -> Bool {
 // Whether the quilt isn't too large, and each of its fabrics is listed and is wide enough.
 pub spec fn Quilt.can_be_made(self, fabrics: [Fabric], seam: Int) -> Bool {
   @is_within_limits()
-    and (every border in @borders {
-      any fabric in fabrics {
-        can_join(fabric, border.fabric, 2 * seam)
-          and if fabric.is_directional { Int(border.width) + 2 * seam <= Int(fabric.usable_width) }
-      }
+    and (every at, border in @borders {
+      any fabric in fabrics { can_cut_border(fabric, border, @width_with(at), seam) }
     })
     and (if @binding is some(binding) {
       any fabric in fabrics { can_join(fabric, binding.fabric, Int(binding.strip_width)) }
@@ -140,6 +160,19 @@ pub spec fn Quilt.can_be_made(self, fabrics: [Fabric], seam: Int) -> Bool {
     and if @backing is some(backing) {
       any fabric in fabrics { can_join(fabric, backing.fabric, 2 * seam) }
     }
+}
+
+// `inside_width` is that of the quilt so far.
+spec fn can_cut_border(fabric: Fabric, border: Border, inside_width: Int, seam: Int) -> Bool {
+  (width, usable) = (Int(border.width), Int(fabric.usable_width))
+  if border.is_seamless {
+    fabric.name == border.fabric
+      and width + 2 * seam <= usable
+      and if fabric.is_directional { inside_width + 2 * width + 2 * seam <= usable }
+  } else {
+    can_join(fabric, border.fabric, 2 * seam)
+      and if fabric.is_directional { width + 2 * seam <= usable }
+  }
 }
 
 spec fn can_join(fabric: Fabric, name: Str, loss: Int) -> Bool {
@@ -156,7 +189,7 @@ pub fn Quilt.problem(self, fabrics: [Fabric], seam: SeamAllowance) -> Problem? {
   for each in @parts() {
     fabric = fabrics.first_where(fabric => fabric.name == each.fabric)
       else return :unknown_fabric(each.kind)
-    if each.is_cut_from(fabric) and not each.kind.has_room_in(fabric, seam) {
+    if each.is_cut_from(fabric) and not each.kind.has_room_in(self, fabric, seam) {
       return :narrow_fabric(each.kind)
     }
   }

@@ -28,6 +28,28 @@ test "a border's side has to fit across a one-way print, with its seam allowance
   expect problem_of(wider, is_directional: true) is some(:narrow_fabric(:sides(0, _)))
 }
 
+fn seamless(width: Length, height: Length, border_width: Length) -> Quilt {
+  Quilt {
+    width,
+    height,
+    borders: [Border { fabric: "red", width: border_width, is_seamless: true }],
+  }
+}
+
+test "a seamless border has to fit across its fabric, with its seam allowances" {
+  expect problem_of(seamless(inch, inch, inch * 40 - 4)) is none
+  expect problem_of(seamless(inch, inch, inch * 40 - 3), is_directional: each(false, true))
+    is some(:narrow_fabric(:seamless_sides(0, _)))
+}
+
+test "a seamless top and bottom have to fit across a one-way print" {
+  (widest, wider) =
+    (seamless(inch * 32 - 4, inch * 90, inch * 4), seamless(inch * 32 - 3, inch, inch * 4))
+  expect problem_of(widest, is_directional: true) is none and problem_of(wider) is none
+  expect problem_of(wider, is_directional: true)
+    is some(:narrow_fabric(:seamless_top_and_bottom(0, _)))
+}
+
 test "a quilt is at most 1,000 inches either way, borders included" {
   expect problem_of(bordered(inch * 992, inch * 992, inch * 4)) is none
   expect problem_of(bordered(inch * 992 + 1, inch * 10, inch * 4)) == :too_wide

@@ -14,7 +14,7 @@ const extra_binding = inch * 10
 pub fn from_fabric(whole: Quilt, fabric: Fabric, seam: SeamAllowance) -> List<Cut> {
   proved require whole.is_within_limits()
   proved require every each in whole.parts() {
-    if each.is_cut_from(fabric) { each.kind.has_room_in(fabric, seam) }
+    if each.is_cut_from(fabric) { each.kind.has_room_in(whole, fabric, seam) }
   }
 
   claim never panics
@@ -29,11 +29,14 @@ pub fn from_fabric(whole: Quilt, fabric: Fabric, seam: SeamAllowance) -> List<Cu
 }
 
 fn cut_for(kind: Kind, whole: Quilt, fabric: Fabric, seam: SeamAllowance) -> Cut {
-  proved require whole.is_within_limits() and kind.has_room_in(fabric, seam)
+  proved require whole.is_within_limits() and kind.has_room_in(whole, fabric, seam)
 
   match kind {
     :border(at, width) => border_cut("border {at + 1}", whole.size_with(at), width, fabric, seam)
-    :sides(at, width) => sides_cut("border {at + 1} sides", whole.size_with(at), width, seam)
+    :sides(at, width) | :seamless_sides(at, width) =>
+      sides_cut("border {at + 1} sides", whole.size_with(at), width, seam)
+    :seamless_top_and_bottom(at, width) =>
+      top_and_bottom_cut("border {at + 1} top and bottom", whole.size_with(at), width, fabric, seam)
     :binding(strip_width) => binding_cut(whole.finished_size(), strip_width, fabric)
     :backing(overhang) => backing_cut(whole.finished_size(), overhang, fabric, seam)
   }
@@ -72,6 +75,24 @@ fn sides_cut(label: Name, inside: Dimensions, width: Length, seam: SeamAllowance
     height: inside.height + seam * 2,
     count: 2,
     lie: :as_drawn,
+  }
+}
+
+// These are rotated to lie along the bolt, unless that would turn a one-way print.
+fn top_and_bottom_cut(
+  label: Name,
+  inside: Dimensions,
+  width: Length,
+  fabric: Fabric,
+  seam: SeamAllowance,
+) -> Cut {
+  Cut {
+    label,
+    shape: :rectangle,
+    width: inside.width + width * 2 + seam * 2,
+    height: width + seam * 2,
+    count: 2,
+    lie: if fabric.is_directional { :as_drawn } else { :rotated },
   }
 }
 

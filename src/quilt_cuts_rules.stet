@@ -23,12 +23,20 @@ spec fn is_cut_for(cut: Cut, kind: Kind, whole: Quilt, fabric: Fabric, seam: Int
         fabric,
         seam,
       )
-    :sides(at, border_width) => cut.label.bytes == "border " + decimal(at + 1) + " sides"
+    :sides(at, border_width) | :seamless_sides(at, border_width) => cut.label.bytes
+        == "border " + decimal(at + 1) + " sides"
       and cut.joined is none
       and cut.lie is :as_drawn
       and cut.count == 2
       and Int(cut.width) == Int(border_width) + 2 * seam
       and Int(cut.height) == whole.height_with(at) + 2 * seam
+    :seamless_top_and_bottom(at, border_width) => cut.label.bytes
+        == "border " + decimal(at + 1) + " top and bottom"
+      and cut.joined is none
+      and (if fabric.is_directional { cut.lie is :as_drawn } else { cut.lie is :rotated })
+      and cut.count == 2
+      and Int(cut.width) == whole.width_with(at) + 2 * Int(border_width) + 2 * seam
+      and Int(cut.height) == Int(border_width) + 2 * seam
     :binding(strip_width) => cut.label == "binding"
       and cut.joined is some(:binding)
       and cut.lie is :as_drawn
