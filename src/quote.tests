@@ -94,14 +94,15 @@ test "any quilt that can be saved is quoted enough to cover its borders, its edg
   fabric: Fabric,
   width: Length,
   height: Length,
-  border_widths: List<Narrow>,
+  border_choices: List<(Narrow, Bool)>,
   strip_width: Narrow?,
   overhang: Overhang,
 ) {
   whole = Quilt {
     width,
     height,
-    borders: border_widths.first_items(10).map(each => Border { fabric: fabric.name, width: each }),
+    borders: border_choices.first_items(10)
+      .map(((each, is_seamless)) => Border { fabric: fabric.name, width: each, is_seamless }),
     binding: strip_width.map(each => Binding { fabric: fabric.name, strip_width: each }),
     backing: Backing { fabric: fabric.name, overhang },
   }

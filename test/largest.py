@@ -149,6 +149,11 @@ def with_everyday_quilt(rng, design):
     return {**design, "quilt": quilt}
 
 
+def with_seamless_borders(design, is_seamless=lambda: True):
+    borders = [{**border, "is_seamless": is_seamless()} for border in design["quilt"]["borders"]]
+    return {**design, "quilt": {**design["quilt"], "borders": borders}}
+
+
 def number(text):
     return sum(Fraction(part) for part in text.split())
 
@@ -183,11 +188,11 @@ def sew_until(length, usable_width, loss):
 
 
 def sew_quilt(design):
-    """Builds the quilt outward. Returns its finished size, the sides that are cut whole, and what the
+    """Builds the quilt outward. Returns its finished size, the lengths that are cut whole, and what the
     chart has to say of each thing that's joined."""
-    quilt, sides, joined = design.get("quilt"), [], {}
+    quilt, whole, joined = design.get("quilt"), [], {}
     if not quilt:
-        return None, sides, joined
+        return None, whole, joined
     fabrics = {fabric["name"]: fabric for fabric in design["fabrics"]}
     width, height, seams = quilt["width"], quilt["height"], 2 * design.get("seam_allowance", 1 / 4)
 
@@ -197,11 +202,17 @@ def sew_quilt(design):
 
     for n, border in enumerate(quilt.get("borders", []), 1):
         lengths = [height + seams, width + 2 * border["width"] + seams]
-        if fabrics[border["fabric"]]["is_directional"]:
-            sides.append({**border, "label": f"border {n} sides", "shape": "rectangle", "height": height})
+        is_directional = fabrics[border["fabric"]]["is_directional"]
+        pair = {**border, "shape": "rectangle", "field": f"quilt.borders[{n - 1}]", "rotated": "no"}
+        if is_directional or border.get("is_seamless"):
+            whole.append({**pair, "label": f"border {n} sides", "height": height})
             del lengths[0]
-        how = "end to end with straight"
-        joined[f"border {n}"] = strips(border, 2 * sum(lengths), seams, border["width"] + seams, how, lengths)
+        if border.get("is_seamless"):
+            pair.update(width=width + 2 * border["width"], height=border["width"])
+            whole.append({**pair, "label": f"border {n} top and bottom", "rotated": "no" if is_directional else "yes"})
+        else:
+            how = "end to end with straight"
+            joined[f"border {n}"] = strips(border, 2 * sum(lengths), seams, border["width"] + seams, how, lengths)
         width, height = width + 2 * border["width"], height + 2 * border["width"]
 
     if binding := quilt.get("binding"):
@@ -214,7 +225,17 @@ def sew_quilt(design):
         if not fabrics[backing["fabric"]]["is_directional"]:
             ways.append(strips(backing, high, seams, wide, "side by side with straight", rotated="yes"))
         joined["backing"] = min(ways, key=lambda way: way[1] * way[2])
-    return {"width": width, "height": height}, sides, joined
+    return {"width": width, "height": height}, whole, joined
+
+
+def field_at_fault(design):
+    """Finds the first border with a whole length that's too wide for its fabric, the way it has to lie."""
+    usable_widths = {fabric["name"]: fabric["usable_width"] for fabric in design["fabrics"]}
+    for pair in sew_quilt(design)[1]:
+        across = cut_size(pair, design["seam_allowance"])[pair["rotated"] == "yes"]
+        if across > usable_widths[pair["fabric"]]:
+            return pair["field"] + (".width" if pair["label"].endswith("sides") else ".is_seamless")
+    return None
 
 
 def read_joining(text):
@@ -227,8 +248,8 @@ def read_joining(text):
 def follow_chart(design, text, increment):
     """Follows the chart as a quilter would, and returns the yards bought of each fabric."""
     fabrics = {fabric["name"]: fabric for fabric in design["fabrics"]}
-    _, sides, to_join = sew_quilt(design)
-    pieces = {piece["label"]: piece for piece in design["pieces"] + sides}
+    _, whole, to_join = sew_quilt(design)
+    pieces = {piece["label"]: piece for piece in design["pieces"] + whole}
     bought, used, made, per_cut = {}, Counter(), Counter(), {}
     for row in csv.DictReader(io.StringIO(text, newline="")):
         name = row["Fabric"]
@@ -251,6 +272,7 @@ def follow_chart(design, text, increment):
 
         piece, is_directional = pieces[label], fabrics[name]["is_directional"]
         size = cut_size(piece, design.get("seam_allowance", 1 / 4))
+        assert piece not in whole or row["Rotated"] == piece["rotated"], row
         if row["Rotated"] != "no":
             assert row["Rotated"] == "yes" and not is_directional
             size = size[::-1]
@@ -267,7 +289,7 @@ def follow_chart(design, text, increment):
 
     assert not to_join
     for label, piece in pieces.items():
-        spare = made[label] - (2 if piece in sides else piece["per_block"] * design["blocks"])
+        spare = made[label] - (2 if piece in whole else piece["per_block"] * design["blocks"])
         assert 0 <= spare < per_cut[label], (piece, spare)
     assert bought == {name: math.ceil(Fraction(used[name], 36) / increment) * increment for name in fabrics}
     return bought
@@ -302,6 +324,24 @@ def try_whole_quilts():
         path = save(design)
         check_quote(design, path, Fraction(1, 8))
         expect(204, "DELETE", path)
+
+
+def try_seamless_borders():
+    rng, seen = random.Random(4), Counter()
+    for seam in 30 * [0, 1 / 8, 1 / 4, 5 / 8, 2]:
+        design = with_everyday_quilt(rng, everyday_design(rng, seam))
+        if rng.random() < 0.2:
+            design["quilt"]["borders"].append({"fabric": "plain", "width": rng.randint(30 * 8, 60 * 8) / 8})
+        design = with_seamless_borders(design, lambda: rng.random() < 0.6)
+        if field := field_at_fault(design):
+            assert json.loads(expect(400, "POST", "/designs", design))["field"] == field
+            seen[field.split(".")[-1]] += 1
+            continue
+        path = save(design)
+        check_quote(design, path, Fraction(1, 8))
+        expect(204, "DELETE", path)
+        seen.update(border["fabric"] for border in design["quilt"]["borders"] if border["is_seamless"])
+    assert set(seen) == {"plain", "stripe", "width", "is_seamless"}, seen
 
 
 def try_design(design):
@@ -385,8 +425,11 @@ try:
     try_design(with_largest_quilt(largest_design(1, False, 999)))
     try_design(with_largest_quilt(largest_design(100, True, 300)))
     try_design(with_largest_quilt(longest_design()))
+    try_design(with_seamless_borders(with_largest_quilt(largest_design(1, False, 999))))
+    try_design(with_seamless_borders(with_largest_quilt(largest_design(100, False, 300))))
     try_everyday_designs()
     try_whole_quilts()
+    try_seamless_borders()
     try_limits()
     try_endless_changes()
 finally:
