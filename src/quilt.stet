@@ -93,6 +93,8 @@ pub fn Quilt.parts(self) -> List<Part> {
     result[result.size - 1] == Part { fabric: backing.fabric, kind: :backing(backing.overhang) }
   }
 
+  claim every each in result { @agrees_with(each.kind) }
+
   var parts = List<Part>()
   for at, border in @borders {
     (first, second) = if border.is_seamless {
@@ -114,6 +116,13 @@ pub fn Quilt.parts(self) -> List<Part> {
   }
 
   parts
+}
+
+// A top and a bottom span their own border, so only its true width keeps them within the quilt's.
+pub spec fn Quilt.agrees_with(self, kind: Kind) -> Bool {
+  if kind is :seamless_top_and_bottom(at, width) {
+    at < @borders.size and @borders[at].width == width
+  }
 }
 
 pub fn Part.is_cut_from(self, fabric: Fabric) -> Bool {

@@ -20,6 +20,12 @@ pub fn from_fabric(whole: Quilt, fabric: Fabric, seam: SeamAllowance) -> List<Cu
   claim never panics
   claim terminates
   claim are_cuts_of(result, whole, fabric, Int(seam))
+  claim every at, border in whole.borders {
+    if border.is_seamless and border.fabric == fabric.name {
+      goes_round_without_seams(result, whole, at, Int(seam))
+    }
+  }
+
   claim result.size <= 22
     and every cut in result { fabric.can_yield(cut) and layout.is_within_limits(cut) }
 
@@ -30,6 +36,9 @@ pub fn from_fabric(whole: Quilt, fabric: Fabric, seam: SeamAllowance) -> List<Cu
 
 fn cut_for(kind: Kind, whole: Quilt, fabric: Fabric, seam: SeamAllowance) -> Cut {
   proved require whole.is_within_limits() and kind.has_room_in(whole, fabric, seam)
+  proved require whole.agrees_with(kind)
+  claim is_cut_for(result, kind, whole, fabric, Int(seam))
+  claim fabric.can_yield(result) and layout.is_within_limits(result)
 
   match kind {
     :border(at, width) => border_cut("border {at + 1}", whole.size_with(at), width, fabric, seam)

@@ -53,6 +53,21 @@ spec fn is_cut_for(cut: Cut, kind: Kind, whole: Quilt, fabric: Fabric, seam: Int
   }
 }
 
+// Whether there are whole lengths to fill the gap between the quilt without the border at `at` and
+// the quilt with it, once their seams are sewn.
+spec fn goes_round_without_seams(cuts: [Cut], whole: Quilt, at: Int, seam: Int) -> Bool {
+  gap = whole.rim(at + 1) - whole.rim(at)
+  (any cut in cuts { is_whole_pair(cut, gap, whole.height_with(at), seam) })
+    and any cut in cuts { is_whole_pair(cut, whole.width_with(at + 1), gap, seam) }
+}
+
+spec fn is_whole_pair(cut: Cut, width: Int, height: Int, seam: Int) -> Bool {
+  cut.joined is none
+    and cut.count == 2
+    and Int(cut.width) - 2 * seam == width
+    and Int(cut.height) - 2 * seam == height
+}
+
 // Whether the strips span the fabric, and are just enough for `length` once they're joined.
 spec fn joins_to(count: Int, across: Eighths, length: Int, loss: Int, fabric: Fabric) -> Bool {
   across == fabric.usable_width and joining.is_just_enough(count, length, Int(across), loss)
