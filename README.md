@@ -9,7 +9,7 @@ Postgres 14 or later has to be installed. This serves http://127.0.0.1:8080, on 
 
 To use your own database, set `DATABASE_URL` and run the program directly. `HOST` and `PORT` say where it listens, and `HOSTS` lists the names that it answers to.
 
-Stop any copies from before there were quilts before you start this one. They would leave a design's quilt out of its quote, and won't start again once the database has been migrated.
+Stop any copies from before there were seamless borders before you start this one. They could say to buy too little for a quilt, and won't start again once the database has been migrated.
 
 ## Using it
 Join, and keep the token:
@@ -38,13 +38,14 @@ Save a design, ask for its yardage at a shop that cuts quarter yards, and downlo
 To quote the whole quilt, give the design a `quilt`. Each fabric that it names has to be in `fabrics`:
 
     "quilt": {"width": 60, "height": 72,
-      "borders": [{"fabric": "gold", "width": 2}, {"fabric": "stripe", "width": 5}],
+      "borders": [{"fabric": "gold", "width": 2, "is_seamless": true}, {"fabric": "stripe", "width": 5}],
       "binding": {"fabric": "gold", "strip_width": "2 1/2"},
       "backing": {"fabric": "gold", "overhang": 4}}
 
 - `width` and `height` are the finished size of the blocks sewn together. The other three are optional, and the innermost border is first.
 - `strip_width` is what's cut, and is 2 1/2 unless you give one. `overhang` is 4 unless you give one.
 - The quote and the chart then have `border 1`, `border 2` and so on, `binding` and `backing`. A one-way print's side borders are cut whole, as `border 1 sides`. The chart's "Then" says how to join the strips, and which lengths to cut from a border. NOTES.md has the rules.
+- A border with `is_seamless` has no joins. Its four lengths are cut whole along the bolt, as `border 1 sides` and `border 1 top and bottom`. A one-way print is never rotated, so there the top and bottom are cut across the fabric, and the design gets 400 if they don't fit. `is_seamless` is false unless you give it.
 
 | Route | What it does |
 |-|-|
@@ -65,16 +66,17 @@ To quote the whole quilt, give the design a `quilt`. Each fabric that it names h
 ## What's proved, and what's tested
 It's proved, of every quote that's worked out from a design, that:
 - A square or a rectangle is cut at its finished size plus the seam allowance on each side. A triangle's square also has the allowance for its slanted seams, rounded up to an eighth.
-- Nothing from a directional fabric is rotated, side borders and backing included.
+- Nothing from a directional fabric is rotated, borders and backing included.
 - No strip holds pieces wider in total than the usable width, and each is just as long as its longest piece.
 - Each piece has a cut of its own, with its label and shape, and its fabric's strips hold exactly as many as all the blocks need. A square yields two half-square triangles or four quarter-square ones, but only one of either in a one-way print.
-- Each border, the binding and the backing have strips across the whole usable width of their fabric. Once joined, those are never too small for it, and one fewer would be. A one-way print's border also has its two whole sides, at their finished size plus the seam allowance on each side.
+- Each border that isn't seamless, the binding and the backing have strips across the whole usable width of their fabric. Once joined, those are never too small for it, and one fewer would be. A one-way print's border also has its two whole sides, at their finished size plus the seam allowance on each side.
+- A seamless border has no joined strips. Its fabric's strips hold its two sides, its top and its bottom, each in one piece, at its finished size plus the seam allowance on each side. All four lie along the bolt, except for the top and bottom in a one-way print.
 - A backing is rotated just when its fabric is plain and that takes less. No other joined strip is.
 - The quilt's finished size is that of its blocks with all of its borders.
 - A fabric's yardage is the fewest whole increments that cover the total length of all its strips.
 
 It's also proved that:
-- A quilt whose sizes and counts are in range passes the check for saving just when it finishes within 1,000 inches either way, and each of its fabrics is listed, is wider than one of its joins uses up, and has room for any side that's cut whole.
+- A quilt whose sizes and counts are in range passes the check for saving just when it finishes within 1,000 inches either way, and each of its fabrics is listed, is wider than one join uses up if its strips are joined, and has room for any length that's cut whole, the way that it has to lie.
 - Working out a quote always ends and never panics, for any design that's accepted, up to the largest.
 - A chart's rows list each fabric that they're given, and each of its strips, once. Every cell says what the quote does, under the right heading, and "Then" gives the joins and the border lengths that the strips were counted for. So the strips that it says to cut never come to more than it says to buy, and it never says to rotate a piece of a one-way print. The proof stops where the rows are handed to the CSV library.
 - A length or a yardage is written exactly, and one that's accepted is read exactly, with no rounding.
@@ -85,7 +87,8 @@ These are only tested:
 - That another quilter really can't see or change a design, and that no reply to them, not even an id or a refusal, shows that it exists. How long a reply takes isn't compared.
 - That a phone which has been signed out stays out, on every copy of the server, and that your password signs it out even while it's being used against you. That a sign-in ends after 30 days, and that a 21st ends the least recently used.
 - That a design is saved whole and reads back the same, through crashes, retries and two devices saving at once, and that its id is never used again.
-- That a quilt is saved, revised and removed with its design, that one which can't be made gets 400 naming the right field, and that a design from before there were quilts still opens. The defaults for `strip_width` and `overhang` are tested too.
+- That a quilt is saved, revised and removed with its design, that one which can't be made gets 400 naming the right field, and that a design from before there were quilts or seamless borders still opens. The defaults for `is_seamless`, `strip_width` and `overhang` are tested too.
+- That a design with no seamless border gets the same quote and chart as before there were any.
 - That a quilter who makes changes without end is slowed down. It's proved that every route which changes designs takes the caller that has this limit.
 - That every length is accepted as a decimal, a fraction or a mixed number.
 - That a route quotes the design, the increment and the fabric that were asked for, and turns the quote into JSON or CSV.
