@@ -66,30 +66,35 @@ To quote the whole quilt, give the design a `quilt`. Each fabric that it names h
 ## What's proved, and what's tested
 It's proved, of every quote that's worked out from a design, that:
 - A square or a rectangle is cut at its finished size plus the seam allowance on each side. A triangle's square also has the allowance for its slanted seams, rounded up to an eighth.
-- Nothing from a directional fabric is rotated, borders and backing included.
+- Nothing from a one-way print is rotated when it's cut, borders and backing included. A binding still turns with the quilt's edge once it's sewn on.
 - No strip holds pieces wider in total than the usable width, and each is just as long as its longest piece.
-- Each piece has a cut of its own, with its label and shape, and its fabric's strips hold exactly as many as all the blocks need. A square yields two half-square triangles or four quarter-square ones, but only one of either in a one-way print.
-- Each border that isn't seamless, the binding and the backing have strips across the whole usable width of their fabric. Once joined, those are never too small for it, and one fewer would be. A one-way print's border also has its two whole sides, at their finished size plus the seam allowance on each side.
+- The strips hold exactly as many of each piece as all the blocks need, under its own label and shape. A square yields two half-square triangles or four quarter-square ones, but only one of either in a one-way print.
+- The strips for a joined border, a binding or a backing span their fabric's usable width. Once joined they're enough, and one fewer wouldn't be.
+- In a one-way print, a joined border's two sides are cut whole, at their finished size plus the seam allowance on each side.
 - A seamless border has no joined strips. Its fabric's strips hold its two sides, its top and its bottom, each in one piece, at its finished size plus the seam allowance on each side. All four lie along the bolt, except for the top and bottom in a one-way print.
-- A backing is rotated just when its fabric is plain and that takes less. No other joined strip is.
+- A backing is rotated if its fabric is plain and that takes less, and never otherwise. No other joined strip is rotated.
 - The quilt's finished size is that of its blocks with all of its borders.
 - A fabric's yardage is the fewest whole increments that cover the total length of all its strips.
 
 It's also proved that:
-- A quilt whose sizes and counts are in range passes the check for saving just when it finishes within 1,000 inches either way, and each of its fabrics is listed, is wider than one join uses up if its strips are joined, and has room for any length that's cut whole, the way that it has to lie.
+- If a quilt's sizes and counts are in range, the check for saving refuses it for these reasons and no others: it finishes over 1,000 inches either way, or one of its fabrics isn't listed, is too narrow for the strips to be joined, or is too narrow for a length that's cut whole.
 - Working out a quote always ends and never panics, for any design that's accepted, up to the largest.
-- A chart's rows list each fabric that they're given, and each of its strips, once. Every cell says what the quote does, under the right heading, and "Then" gives the joins and the border lengths that the strips were counted for. So the strips that it says to cut never come to more than it says to buy, and it never says to rotate a piece of a one-way print. The proof stops where the rows are handed to the CSV library.
+- A chart says what its quote does. It lists each fabric and each of its strips once, and "Then" gives the joins and the border lengths that the strips were counted for. It never says to cut more than it says to buy, or to rotate a piece of a one-way print.
 - A length or a yardage is written exactly, and one that's accepted is read exactly, with no rounding.
-- Every route reads and writes designs only as a quilter who is signed in, and the compiler refuses any other way to their tables. The proof stops at the server library, which hands each route its own caller, and writes the SQL that picks out that quilter's rows. It doesn't cover migrations, or a route that keeps a caller or a design for a later request, which none does.
-- A design is only saved over by a save that gives its latest version, and such a save doesn't bring back a deleted one. That trusts the library to lock, load and store the rows, and the route to pass on the version that was sent. Deleting needs no version.
+- A request reads and changes designs only as the quilter who is signed in. That doesn't cover migrations, or a route that keeps a quilter or a design for a later request, which none does.
+- The version check lets a save replace a design only if it gives the latest version, and doesn't let such a save bring back a deleted one. Deleting needs no version.
+
+The proofs trust Stet's libraries to tell who is signed in, to pick out that quilter's rows, to lock and store them, and to read and write JSON and CSV.
 
 These are only tested:
 - That another quilter really can't see or change a design, and that no reply to them, not even an id or a refusal, shows that it exists. How long a reply takes isn't compared.
-- That a phone which has been signed out stays out, on every copy of the server, and that your password signs it out even while it's being used against you. That a sign-in ends after 30 days, and that a 21st ends the least recently used.
+- That a phone which has been signed out stays out, on every copy of the server, and that your password signs it out even while it's being used against you. But while someone at your own network address keeps guessing your password, you can get 429, and have to sign out from another address.
+- That a sign-in ends after 30 days, and that a 21st ends the least recently used.
+- That every save goes through the version check, with the version that its device sent.
 - That a design is saved whole and reads back the same, through crashes, retries and two devices saving at once, and that its id is never used again.
 - That a quilt is saved, revised and removed with its design, that one which can't be made gets 400 naming the right field, and that a design from before there were quilts or seamless borders still opens. The defaults for `is_seamless`, `strip_width` and `overhang` are tested too.
 - That a design with no seamless border gets the same quote and chart as before there were any.
-- That a quilter who makes changes without end is slowed down. It's proved that every route which changes designs takes the caller that has this limit.
+- That a quilter who makes changes without end is slowed down. It's proved that every route which changes designs shares this one limit.
 - That every length is accepted as a decimal, a fraction or a mixed number.
 - That a route quotes the design, the increment and the fabric that were asked for, and turns the quote into JSON or CSV.
 - That the largest designs' quotes and charts come within a request's time and memory, and that writing one out doesn't panic.
