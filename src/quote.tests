@@ -125,3 +125,84 @@ test "any quilt that can be saved is quoted enough to cover its borders, its edg
   binding = 2 * Int(size.width + size.height) * Int(strip_width else 0)
   expect Int(quoted.fabrics[0].yards.length) * Int(fabric.usable_width) >= borders + binding + back
 }
+
+// Each is a finished width and height in inches, and how many a block has.
+fn rectangles(blocks: Count, sizes: [(Int, Int, Count)]) -> Design {
+  pieces = sizes.map(((width, height, per_block)) => Piece {
+    label: "A",
+    fabric: "red",
+    shape: :rectangle,
+    width: inch * width,
+    height: inch * height,
+    per_block,
+  })
+
+  Design { name: "Rectangles", blocks, fabrics: [fabric_of("red", false)], pieces }
+}
+
+// The design with its rectangles entered each way round, in every combination.
+fn ways_to_enter(plan: Design) -> List<Design> {
+  var ways: List<Design> = [plan]
+  for at, entered in plan.pieces {
+    height = entered.height else continue
+    ways.append(ways.map(way => {
+      var other = way
+      other.pieces[at] = Piece { ..entered, width: height, height: entered.width }
+      other
+    }))
+  }
+
+  ways
+}
+
+fn expect_each_way(plan: Design, strips_length: Str, yards: Str) {
+  for way in ways_to_enter(plan) {
+    quoted = for_design(way, eighth_yard).fabrics[0]
+    expect "{quoted.strips_length}" == strips_length and "{quoted.yards}" == yards
+  }
+}
+
+fn runs_of(plan: Design) -> List<strips.Run> {
+  for_design(plan, eighth_yard).fabrics[0].strips.flat_map(strip => strip.runs)
+}
+
+test "small rectangles are rotated to fit beside large ones, except in a one-way print" {
+  plan = rectangles(9, [(24, 20, 1), (16, 3, 2)])
+  expect_each_way(plan, "184 1/2", "5 1/8")
+  expect runs_of(plan).all(run => run.is_rotated == (run.cut == 1))
+
+  one_way = Design { ..plan, fabrics: [fabric_of("red", true)] }
+  expect "{for_design(one_way, eighth_yard).fabrics[0].strips_length}" == "216"
+  expect yards_for(one_way) == ["6"] and runs_of(one_way).all(run => not run.is_rotated)
+}
+
+test "three rectangles are quoted the same whichever way round they're entered" {
+  expect_each_way(rectangles(20, [(2, 6, 1), (12, 6, 2), (8, 12, 1)]), "144", "4")
+}
+
+test "rectangles are rotated to fit beside a seamless border, which stays along the bolt" {
+  border = Border { fabric: "red", width: inch * 4, is_seamless: true }
+  plan = Design {
+    ..rectangles(9, [(6, 18, 1), (2, 12, 2)]),
+    quilt: Quilt { width: inch * 84, height: inch * 84, borders: [border] },
+  }
+
+  expect_each_way(plan, "126", "3 1/2")
+  expect runs_of(plan).filter(run => run.cut >= 2).map(run => (run.count, "{run.along}"))
+    == [(2, "92 1/2"), (2, "84 1/2")]
+}
+
+test "eight rectangles are quoted the same in all 256 ways of entering them" {
+  plan = rectangles(30, [
+    (8, 6, 1),
+    (6, 8, 4),
+    (12, 8, 4),
+    (6, 2, 2),
+    (12, 6, 1),
+    (9, 3, 2),
+    (4, 12, 1),
+    (2, 9, 2),
+  ])
+  expect ways_to_enter(plan).size == 256
+  expect_each_way(plan, "757", "21 1/8")
+}
