@@ -49,3 +49,24 @@ test "a layout covers its pieces' area, and is never longer for being free to ro
   expect area <= inches_needed(cuts, false) * 40
   expect inches_needed(cuts, false) <= inches_needed(cuts, true)
 }
+
+// A slow model. Nothing in a one-way print is rotated, so this turns each cut by hand, and takes the
+// shortest of all the ways that they can lie.
+fn fewest_inches(turned: [Cut], rest: [Cut]) -> Int {
+  next = rest.first() else return inches_needed(turned, true)
+  min(
+    fewest_inches(turned + [next], rest[1..]),
+    fewest_inches(turned + [Cut { ..next, width: next.height, height: next.width }], rest[1..]),
+  )
+}
+
+test "up to eight cuts take as little as they would if each were turned by hand" (
+  sizes: [(Small, Small, Small); 8],
+  left_out: Size,
+  upright: List<(Small, Small)>,
+) {
+  free = sizes[left_out % 8..].map(((width, height, count)) => cut_of(width, height, count))
+  fixed = upright.first_items(22)
+    .map(((width, height)) => Cut { ..cut_of(width, 3 * height, 2), lie: :as_drawn })
+  expect inches_needed(free + fixed, false) == fewest_inches(fixed, free)
+}

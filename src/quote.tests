@@ -206,3 +206,54 @@ test "eight rectangles are quoted the same in all 256 ways of entering them" {
   expect ways_to_enter(plan).size == 256
   expect_each_way(plan, "757", "21 1/8")
 }
+
+type Everyday = Int where 1 <= it <= 30
+
+// One of the block's rectangles, in inches. If it's `many`, a block has hundreds.
+data Entered { width: Everyday, height: Everyday, per_block: Everyday, is_many: Bool }
+
+test "with up to eight pieces in a plain fabric, the way round that they're entered never matters" (
+  blocks: Everyday,
+  entered: [Entered; 8],
+  left_out: Size,
+  other_shape: Shape,
+  extra_width: Everyday,
+  borders: List<(Everyday, Bool)>,
+  is_finished: Bool,
+) {
+  var plan = rectangles(
+    blocks,
+    entered[left_out % 8..].map(
+      each => (each.width, each.height, each.per_block * if each.is_many { 333 } else { 1 })
+    ),
+  )
+
+  // In the narrower fabrics, some rectangles only fit one way.
+  plan.fabrics[0].usable_width = inch * (20 + extra_width)
+  if other_shape is not :rectangle { plan.pieces[0] = piece_of("red", other_shape, inch * 4, 3) }
+
+  // Neither another fabric's pieces nor the rest of the quilt count toward the eight.
+  plan.fabrics.push(fabric_of("blue", false))
+  plan.pieces.append(List.filled(9, piece_of("blue", :square, inch, 1)))
+  plan.quilt = Quilt {
+    width: inch * 60,
+    height: inch * 72,
+    borders: borders.first_items(10).map(((width, is_seamless)) => Border {
+      fabric: "red",
+      width: inch * width / 4,
+      is_seamless,
+    }),
+    binding: if is_finished { Binding { fabric: "red" } } else { none },
+    backing: if is_finished { Backing { fabric: "red" } } else { none },
+  }
+
+  if plan.problem() is not none { return }
+
+  length = for_design(plan, eighth_yard).fabrics[0].strips_length
+  for at, each in plan.pieces {
+    height = each.height else continue
+    var other = copy plan
+    other.pieces[at] = Piece { ..each, width: height, height: each.width }
+    expect for_design(other, eighth_yard).fabrics[0].strips_length == length
+  }
+}
