@@ -13,6 +13,7 @@
 7. With my password I can always sign my lost phone out, and then it can't get back in without my password.
 8. Once joined, my strips are never too small for the border, binding or backing that they're for, and one fewer would be.
 9. Each of my seamless border's four lengths is cut in one piece, at its full size.
+10. In a plain fabric with up to eight pieces, the way round that I enter a rectangle never changes how much I buy.
 
 ## Other rules
 - A design is refused with 400 if two fabrics have exactly the same name, or a piece names a fabric that isn't listed.
@@ -23,7 +24,9 @@
 - No spare fabric is added for shrinkage or for squaring up.
 - A strip holds one row of pieces, so nothing is stacked beside a long one.
 - A fabric that nothing is cut from is quoted at 0 yards.
-- Pieces lie as they're drawn, unless a layout that rotates some is shorter, or one only fits when it's rotated. So a long piece in a plain fabric is cut along the bolt.
+- In a plain fabric, a piece that only fits one way lies that way, so a long one is cut along the bolt. The others lie as they're drawn, unless one of the layouts that are tried is shorter.
+- Four layouts are always tried for a plain fabric: as drawn, every long side across, every short side across, and each piece the way that would be shorter if it had strips to itself. With up to eight of the block's pieces, squares and triangles included, every other choice of rotations is tried next. A tie goes to the earlier layout.
+- With nine or more pieces, only those four are tried. The quote is still enough, but entering a rectangle the other way round can make it shorter or longer.
 - Triangles share a square only with others of the same piece.
 - A design has at most 100 fabrics and 500 pieces, 10,000 blocks, and 10,000 of a piece in a block. A size or a usable width is at most 1,000 inches, a seam allowance 12 inches, an increment 10 yards, and a name 100 characters.
 - Deleting a design is final, and needs no version.

@@ -32,6 +32,7 @@ Save a design, ask for its yardage at a shop that cuts quarter yards, and downlo
 
 - Sizes are finished ones, in inches and whole eighths: `2.5` or `"2 1/2"`. The seam allowance is 1/4 unless you give one.
 - `width` runs across the fabric, and `height` along the bolt. `is_directional` marks a one-way print.
+- In a plain fabric with up to eight of the block's pieces, the way round that you enter a rectangle never changes how much you buy. Each entry in `pieces` is one piece, whatever its count, and borders, binding and backing aren't counted. With more than eight it can, as NOTES.md explains.
 - A shape is a `square`, a `rectangle` (the only one with a `height`), a `half_square_triangle` (whose width is a short side) or a `quarter_square_triangle` (whose width is the long side).
 - `increment` is in yards, and is 1/8 unless you give one.
 
@@ -87,6 +88,7 @@ It's also proved that:
 The proofs trust Stet's libraries to tell who is signed in, to pick out that quilter's rows, to lock and store them, and to read and write JSON and CSV.
 
 These are only tested:
+- That in a plain fabric with up to eight pieces, the strips are as short as with any of the rectangles entered the other way round.
 - That another quilter really can't see or change a design, and that no reply to them, not even an id or a refusal, shows that it exists. How long a reply takes isn't compared.
 - That a phone which has been signed out stays out, on every copy of the server, and that your password signs it out even while it's being used against you. But while someone at your own network address keeps guessing your password, you can get 429, and have to sign out from another address.
 - That a sign-in ends after 30 days, and that a 21st ends the least recently used.

@@ -68,9 +68,12 @@ pub spec fn is_sound(layout: [Strip], cuts: [Cut], fabric: Fabric) -> Bool {
     }
 }
 
-// Ways to choose which rectangles to rotate. Finding the best choice is too slow, and none of these
-// always wins, so each is tried.
-type Policy = as_drawn | long_side_across | short_side_across | best_alone
+// Ways to choose which rectangles to rotate. `just` has the positions of their cuts. The others are
+// rules of thumb, and none of them always wins.
+type Policy = as_drawn | long_side_across | short_side_across | best_alone | just(List<Size>)
+
+// With up to this many of the block's pieces, every choice is tried. Each one more doubles the work.
+const max_pieces_to_search = 8
 
 // A design's limits keep its cuts within these, and so keep every length inside an Int.
 const max_side = 10_000
@@ -85,7 +88,7 @@ spec fn is_bounded(cuts: [Cut]) -> Bool {
   cuts.size <= 522 and every cut in cuts { is_within_limits(cut) }
 }
 
-// A tie goes to the layout that's as drawn.
+// A tie goes to the layout that's as drawn, or else to the earliest policy.
 pub fn lay_out(cuts: [Cut], fabric: Fabric) -> List<Strip> {
   require every cut in cuts { fabric.can_yield(cut) }
   proved require is_bounded(cuts)
@@ -95,12 +98,27 @@ pub fn lay_out(cuts: [Cut], fabric: Fabric) -> List<Strip> {
 
   var best = lay_out_by(:as_drawn, cuts, fabric)
   if fabric.is_directional { return best }
-  for policy in [Policy.long_side_across, :short_side_across, :best_alone] {
+  for policy in other_policies(cuts) {
     other = lay_out_by(policy, cuts, fabric)
     if strips.total_length(other) < strips.total_length(best) { best = other }
   }
 
   best
+}
+
+// The rules of thumb come first, so that a layout stays as they have it unless another is shorter.
+fn other_policies(cuts: [Cut]) -> List<Policy> {
+  rules_of_thumb: List<Policy> = [:long_side_across, :short_side_across, :best_alone]
+  if cuts.count(cut => cut.lie is :either_way) > max_pieces_to_search { return rules_of_thumb }
+
+  var choices: List<List<Size>> = [[]]
+  for at, cut in cuts {
+    if cut.lie is :either_way and cut.width != cut.height {
+      choices.append(choices.map(rotated => rotated + [at]))
+    }
+  }
+
+  rules_of_thumb + choices[1..].map(rotated => Policy.just(rotated))
 }
 
 fn lay_out_by(policy: Policy, cuts: [Cut], fabric: Fabric) -> List<Strip> {
@@ -121,7 +139,7 @@ fn lay_out_by(policy: Policy, cuts: [Cut], fabric: Fabric) -> List<Strip> {
 
     invariant strips.end_to_end(wanted) <= at * max_side * max_count
 
-    is_rotated = should_rotate(policy, cut, fabric)
+    is_rotated = should_rotate(policy, at, cut, fabric)
     (across, along) = if is_rotated { (cut.height, cut.width) } else { (cut.width, cut.height) }
     wanted.push(Run { cut: at, across, along, is_rotated, count: cut.count })
   }
@@ -129,7 +147,7 @@ fn lay_out_by(policy: Policy, cuts: [Cut], fabric: Fabric) -> List<Strip> {
   strips.pack(wanted, fabric.usable_width)
 }
 
-fn should_rotate(policy: Policy, cut: Cut, fabric: Fabric) -> Bool {
+fn should_rotate(policy: Policy, at: Size, cut: Cut, fabric: Fabric) -> Bool {
   if cut.lie is not :either_way { return cut.lie is :rotated }
   if fabric.is_directional or cut.height > fabric.usable_width { return false }
   if cut.width > fabric.usable_width { return true }
@@ -139,6 +157,7 @@ fn should_rotate(policy: Policy, cut: Cut, fabric: Fabric) -> Bool {
     :short_side_across => cut.height < cut.width
     :best_alone => length_alone(cut.height, cut.width, cut.count, fabric)
       < length_alone(cut.width, cut.height, cut.count, fabric)
+    :just(rotated) => rotated.has(at)
   }
 }
 

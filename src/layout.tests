@@ -26,6 +26,12 @@ test "a piece isn't rotated for nothing" {
   expect not lay_out([cut_of(4, 8, 10)], fabric_of(false))[0].runs[0].is_rotated
 }
 
+test "a rule of thumb's layout is kept unless another is shorter" {
+  // Rotating only the first would take the same 2 inches.
+  laid = lay_out([cut_of(2, 10, 2), cut_of(1, 2, 1)], fabric_of(false))
+  expect laid.size == 1 and laid[0].runs.map(run => run.is_rotated) == [true, true]
+}
+
 test "a border that's wider than the fabric is cut along the bolt" {
   expect inches_needed([cut_of(90, 5, 4)], false) == 90
   expect not fabric_of(true).has_room_for(inch * 90, inch * 5)

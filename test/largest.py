@@ -427,6 +427,9 @@ try:
     try_design(with_largest_quilt(longest_design()))
     try_design(with_seamless_borders(with_largest_quilt(largest_design(1, False, 999))))
     try_design(with_seamless_borders(with_largest_quilt(largest_design(100, False, 300))))
+    # These have eight pieces to a fabric, which is the most that are tried every way round.
+    try_design(largest_design(63, False, 300))
+    try_design(with_seamless_borders(with_largest_quilt(largest_design(63, False, 100))))
     try_everyday_designs()
     try_whole_quilts()
     try_seamless_borders()
