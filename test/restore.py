@@ -5,7 +5,7 @@ import re
 import subprocess
 from pathlib import Path
 
-from service import PORTS, running, session_id, sign_in
+from service import LOGIN, PORTS, call, running, session_id, sign_in
 
 README = (Path(__file__).resolve().parent.parent / "README.md").read_text()
 DESIGN = {
@@ -49,4 +49,49 @@ def try_lost_phone():
         assert sign_in(PORTS[0], "/login")("GET", "/designs/1") == saved
 
 
+NEW_PASSWORD = "sews at dawn now"
+
+# What can become of a phone's sign-in after the backup.
+FATES = {
+    "stays": lambda login, laptop, phone: phone("GET", "/designs"),
+    "leaves": lambda login, laptop, phone: phone("POST", "/logout"),
+    "ended": lambda login, laptop, phone: laptop("DELETE", f"/sessions/{session_id(phone)}"),
+    "everywhere": lambda login, laptop, phone: call(PORTS[0], None, "POST", "/logout-everywhere", login),
+    "password": lambda login, laptop, phone: laptop(
+        "POST", "/password", {"old_password": login["password"], "new_password": NEW_PASSWORD}
+    ),
+}
+
+
+def try_every_device():
+    """No device that was ever signed in gets in after a restore, on any copy. The second time round,
+    the backup is of a database that was itself restored."""
+    logins, devices = {name: {**LOGIN, "name": name} for name in FATES}, []
+    for path in ["/join", "/login"]:
+        with running(PORTS):
+            pairs = {
+                name: (sign_in(PORTS[0], path, login), sign_in(PORTS[1], "/login", login))
+                for name, login in logins.items()
+            }
+            follow("Backing up")
+            for name, fate in FATES.items():
+                devices += [*pairs[name], sign_in(PORTS[1], "/login", logins[name])]
+                assert fate(logins[name], *pairs[name])[0] == (200 if name in ("stays", "password") else 204)
+
+        restore()
+        with running(PORTS):
+            assert statuses(devices) == len(devices) * [401], statuses(devices)
+
+            # Passwords are those of the backup.
+            assert call(PORTS[0], None, "POST", "/login", {"name": "password", "password": NEW_PASSWORD})[0] == 401
+            returned = [sign_in(PORTS[0], "/login", login) for login in logins.values()]
+
+        # Only the first start signs anyone out.
+        with running(PORTS):
+            assert statuses(returned) == len(returned) * [200]
+            assert statuses(devices) == len(devices) * [401]
+        devices += returned
+
+
 try_lost_phone()
+try_every_device()
