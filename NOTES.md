@@ -14,6 +14,7 @@
 8. Once joined, my strips are never too small for the border, binding or backing that they're for, and one fewer would be.
 9. Each of my seamless border's four lengths is cut in one piece, at its full size.
 10. In a plain fabric with up to eight pieces, the way round that I enter a rectangle never changes how much I buy.
+11. After a restore by README.md's steps, my lost phone can't get in without my password.
 
 ## Other rules
 - A design is refused with 400 if two fabrics have exactly the same name, or a piece names a fabric that isn't listed.
@@ -34,6 +35,7 @@
 - A quilter can keep 1,000 designs, and gets 409 for one more.
 - A quilter can add, revise or delete designs 5,000 times in a rush, and then once a second, and gets 429 for more. Each copy of the server counts for itself. Reading and signing out aren't limited.
 - Each quilter's designs are numbered from 1, and a deleted design's id is never used again. A quilter who joined while all ids came from one sequence keeps theirs, and goes on from the next million.
+- A restore takes ids and versions back to what the backup had, so those given out since can be given out again.
 - Another quilter's design or session gets 404, as one that doesn't exist does.
 - A password has at least 8 characters, and can't be a well-known one. There's no way to reset a forgotten one, since the service sends no mail.
 - A sign-in lasts 30 days, however much it's used. A quilter can have 20, and one more ends the least recently used, to within a minute.

@@ -11,6 +11,26 @@ To use your own database, set `DATABASE_URL` and run the program directly. `HOST
 
 Stop any copies from before there were seamless borders before you start this one. They could say to buy too little for a quilt, and won't start again once the database has been migrated.
 
+### Backing up
+Everything is in the database, and the service can keep running while you back it up. Keep the file private, since it has everyone's designs and password hashes.
+
+    pg_dump --format=custom --file=quilts.dump "$DATABASE_URL"
+
+### Restoring
+1. Stop every copy of the service, and don't let any start until step 4.
+2. Create an empty UTF8 database that the service's role owns, and set `DATABASE_URL` to it.
+3. Load the backup and mark it as restored, with the commands below. The last should print `UPDATE 1`. If either fails, go back to step 2.
+4. Start the service with that `DATABASE_URL`. It sees the mark, and signs every device out before it serves anyone.
+
+The commands for step 3 are:
+
+    pg_restore --single-transaction --no-owner --no-privileges --dbname="$DATABASE_URL" quilts.dump &&
+      psql --command='update st_origin set is_copy = true' "$DATABASE_URL"
+
+A restore by these steps signs every device out. One made any other way, such as from a disk snapshot or without the mark, may not: a lost phone that was signed out since the backup can then get back in.
+
+Passwords go back to what the backup had. So tell quilters who have changed theirs since to change it again at once, as a lost phone may remember the old one. Accounts and designs go back too.
+
 ## Using it
 Join, and keep the token:
 
@@ -91,6 +111,7 @@ These are only tested:
 - That in a plain fabric with up to eight pieces, the strips are as short as with any of the rectangles entered the other way round.
 - That another quilter really can't see or change a design, and that no reply to them, not even an id or a refusal, shows that it exists. How long a reply takes isn't compared.
 - That a phone which has been signed out stays out, on every copy of the server, and that your password signs it out even while it's being used against you. But while someone at your own network address keeps guessing your password, you can get 429, and have to sign out from another address.
+- That a restore by the steps above signs every device out, and brings back the backup's designs and passwords. The test runs this page's own commands.
 - That a sign-in ends after 30 days, and that a 21st ends the least recently used.
 - That every save goes through the version check, with the version that its device sent.
 - That a design is saved whole and reads back the same, through crashes, retries and two devices saving at once, and that its id is never used again.
