@@ -72,7 +72,7 @@ pub spec fn is_sound(layout: [Strip], cuts: [Cut], fabric: Fabric) -> Bool {
 // rules of thumb, and none of them always wins.
 type Policy = as_drawn | long_side_across | short_side_across | best_alone | just(List<Size>)
 
-// With up to this many of the block's pieces, every choice is tried. Each one more doubles the work.
+// With up to this many of the block's pieces, every choice is tried. One more doubles the work.
 const max_pieces_to_search = 8
 
 // A design's limits keep its cuts within these, and so keep every length inside an Int.

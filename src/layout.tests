@@ -56,8 +56,8 @@ test "a layout covers its pieces' area, and is never longer for being free to ro
   expect inches_needed(cuts, false) <= inches_needed(cuts, true)
 }
 
-// A slow model. Nothing in a one-way print is rotated, so this turns each cut by hand, and takes the
-// shortest of all the ways that they can lie.
+// A slow model. Nothing in a one-way print is rotated, so this turns each cut by hand, and takes
+// the shortest of all the ways that they can lie.
 fn fewest_inches(turned: [Cut], rest: [Cut]) -> Int {
   next = rest.first() else return inches_needed(turned, true)
   min(
