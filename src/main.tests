@@ -170,6 +170,77 @@ test "whatever a thief does with the phone, and whenever, the password wins the 
   })
 }
 
+// These are README.md's settings. The scene's own proxy isn't used, since it gives up after 30 s,
+// and a login may wait for its turn for a minute.
+fn with_proxy(scene: fn()) {
+  settings: List<Str> = ["STET_BEHIND_PROXY=https", "HOSTS=quilts.example.com"]
+  test_db.run(main, database.Migrations.steps, settings: settings, scene)
+}
+
+// The proxy says that this client is at the nth of some public addresses.
+fn at_address(client: TestClient, n: Int) -> TestClient {
+  client.with_header("x-forwarded-for", "11.0.{n}.1")
+}
+
+// Returns how many of the guesses got 429.
+fn keep_guessing(address: Int, path: Str, time: Duration) -> Int {
+  end = Clock.monotonic() + time
+  var refused = 0
+  while Clock.monotonic() < end {
+    status =
+      at_address(anonymous(), address).post(path, `{"name":"ann","password":"a guess"}`).status()
+    expect status == 401 or status == 429
+    if status == 429 { refused += 1 }
+    wait(2s)
+  }
+
+  refused
+}
+
+test "during any guessing the laptop can sign the phone out, and afterward the password can" {
+  set_time_limit(5m)
+
+  // Ann is at the first address. Guessers at 25 use up her name's attempts from everywhere.
+  addresses = each(1, 25)
+  with_proxy(() => {
+    (laptop, phone) = (at_address(join("ann"), 0), at_address(log_in_on_phone("ann"), 0))
+    paths = ["/login", "/login", "/login", "/logout-everywhere"]
+    (refused, _) = tasks.all(
+      () => tasks.map_index(4 * addresses, i => keep_guessing(i / 4, paths[i % 4], 60s)).sum(),
+      () => {
+        wait(50s)
+        listed = laptop.get("/sessions")
+        expect listed.status() == 200 and is_signed_in(phone)
+        expect laptop.delete("/sessions/{listed.text_at("sessions.1.id")}").status() == 204
+        expect not is_signed_in(phone) and is_signed_in(laptop)
+
+        wait(10s + 1m)
+        expect at_address(anonymous(), 0).post("/logout-everywhere", login_of("ann")).status()
+          == 204
+        expect not is_signed_in(laptop)
+      },
+    )
+
+    expect refused > 0
+  })
+}
+
+test "behind a proxy, a guesser at one address doesn't hold up the password at another" {
+  with_proxy(() => {
+    phone = join("ann")
+    (refused, _) = tasks.all(
+      () => tasks.map_index(4, _ => keep_guessing(1, "/login", 60s)).sum(),
+      () => {
+        wait(50s)
+        ann = at_address(anonymous(), 0).with_timeout(1s)
+        expect ann.post("/logout-everywhere", login_of("ann")).status() == 204
+      },
+    )
+
+    expect refused > 0 and not is_signed_in(phone)
+  })
+}
+
 test "a sign-in ends after 30 days, whether or not it's used" {
   with_server(() => {
     (busy, idle) = (join("ann"), log_in_on_phone("ann"))
