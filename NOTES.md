@@ -10,7 +10,7 @@
 4. The strips hold every piece that my quilt needs.
 5. I'm never told to buy less than all of a fabric's strips.
 6. Nobody but me can see or change my designs.
-7. With my password I can always sign my lost phone out, and then it can't get back in without my password.
+7. However many people are guessing my password, a device that's still signed in can sign my lost phone out. My password alone can once the guessing has stopped. The phone then can't get back in without my password.
 8. Once joined, my strips are never too small for the border, binding or backing that they're for, and one fewer would be.
 9. Each of my seamless border's four lengths is cut in one piece, at its full size.
 10. In a plain fabric with up to eight pieces, the way round that I enter a rectangle never changes how much I buy.

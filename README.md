@@ -9,6 +9,8 @@ Postgres 14 or later has to be installed. This serves http://127.0.0.1:8080, on 
 
 To use your own database, set `DATABASE_URL` and run the program directly. `HOST` and `PORT` say where it listens, and `HOSTS` lists the names that it answers to.
 
+Behind a proxy, set `STET_BEHIND_PROXY=https` (or `http`, if that's how callers reach the proxy) along with `HOSTS`, and have the proxy add each caller's address to `X-Forwarded-For`. Otherwise all callers count as one address, and share its limits on wrong passwords and on joining. For two proxies in a row, it's `https,2`. If the nearest one is at a public address, it's `https,1,public`, and nothing else may be able to reach the port. Let the proxy wait a minute for a reply, since a login can wait that long for its turn.
+
 Stop any copies from before there were seamless borders before you start this one. They could say to buy too little for a quilt, and won't start again once the database has been migrated.
 
 ### Backing up
@@ -74,7 +76,7 @@ To quote the whole quilt, give the design a `quilt`. Each fabric that it names h
 | `POST /logout` | Signs this device out |
 | `GET /sessions` | Lists your signed-in devices |
 | `DELETE /sessions/:id` | Signs one out, such as a lost phone |
-| `POST /logout-everywhere` | Takes a `name` and a `password`, and signs every device out. It needs no token, so it works even if whoever has the lost phone keeps signing you out |
+| `POST /logout-everywhere` | Takes a `name` and a `password`, and signs every device out. It needs no token, so it works even if whoever has the lost phone keeps signing you out. It can get 429 while someone is guessing your password |
 | `POST /password` | Takes `old_password` and `new_password`, signs every device out, and returns a new `token` |
 | `POST /designs` | Saves a design, and returns its `id` and `version` |
 | `GET /designs` | Lists yours, 100 at a time. Pass a page's `next` as `after` |
@@ -83,6 +85,8 @@ To quote the whole quilt, give the design a `quilt`. Each fabric that it names h
 | `DELETE /designs/:id` | Deletes it |
 | `GET /designs/:id/yardage` | Gives each fabric's `yards`, `cuts` and `strips`, and any `quilt`'s finished size. Takes `increment` |
 | `GET /designs/:id/chart.csv` | Downloads the cutting chart. Takes `increment`, and `fabric` for just one |
+
+However many people are guessing your password, a device that's still signed in can sign a lost phone out, with `GET /sessions` and `DELETE /sessions/:id`. Your password alone can once the guessing has stopped, so try again a minute later. Until then a guesser can't be told from you, and `POST /logout-everywhere` and `POST /login` can refuse the right password, from any address.
 
 ## What's proved, and what's tested
 It's proved, of every quote that's worked out from a design, that:
@@ -110,7 +114,9 @@ The proofs trust Stet's libraries to tell who is signed in, to pick out that qui
 These are only tested:
 - That in a plain fabric with up to eight pieces, the strips are as short as with any of the rectangles entered the other way round.
 - That another quilter really can't see or change a design, and that no reply to them, not even an id or a refusal, shows that it exists. How long a reply takes isn't compared.
-- That a phone which has been signed out stays out, on every copy of the server, and that your password signs it out even while it's being used against you. But while someone at your own network address keeps guessing your password, you can get 429, and have to sign out from another address.
+- That a phone which has been signed out stays out, on every copy of the server, and that your password signs it out even while the phone keeps signing your other devices out.
+- That a signed-in device can sign a phone out while your password is being guessed from one address or from 25, and that the password alone can a minute after the guessing stops.
+- That callers behind a proxy are told apart, with the settings above for one proxy.
 - That a restore by the steps above signs every device out, and brings back the backup's designs and passwords. The test runs this page's own commands.
 - That a sign-in ends after 30 days, and that a 21st ends the least recently used.
 - That every save goes through the version check, with the version that its device sent.
