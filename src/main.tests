@@ -9,7 +9,7 @@ import server/access_test { Customer }
 import server/db { Db, Schema }
 import server/request_search
 import server/scenarios {
-  Reply, TestClient, anonymous, as_user, day, kill, move_clock, start, wait,
+  PeerResponse, Reply, TestClient, anonymous, as_user, day, kill, move_clock, set_peer, start, wait,
 }
 import server/test_db
 import server/two_worlds
@@ -273,6 +273,23 @@ test "the 21st sign-in ends the least recently used, and no other" {
     devices.push(log_in_on_phone("ann"))
     for at, device in devices { expect is_signed_in(device) == (at != 1) }
     expect is_signed_in(bo)
+  })
+}
+
+// A reply that takes over five seconds fails the scene.
+fn health() -> Int { anonymous().with_timeout(5s).get("/healthz").status() }
+
+test "the health check fails while the database refuses or is silent, and passes once it's back" {
+  with_server(() => {
+    expect health() == 200
+    for outage in [PeerResponse.down, :stall] {
+      set_peer("sql", outage)
+      wait(1s)  // An answer is reused for a quarter of a second.
+      expect health() == 503
+      set_peer("sql", :ok)
+      wait(1s)
+      expect health() == 200
+    }
   })
 }
 
