@@ -39,6 +39,7 @@
 - Another quilter's design or session gets 404, as one that doesn't exist does.
 - A password has at least 8 characters, and can't be a well-known one. There's no way to reset a forgotten one, since the service sends no mail.
 - A sign-in lasts 30 days, however much it's used. A quilter can have 20, and one more ends the least recently used, to within a minute.
+- The health check counts a database that takes over two seconds to answer as unreachable, and reuses an answer for a quarter of a second. After a failover it can get 503 for a few seconds more, until the dead connections have been dropped.
 - A save that's repeated with the same `idempotency-key` header within a day gets the first reply, and isn't made twice. After that it's a new save.
 
 ### The whole quilt

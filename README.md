@@ -85,6 +85,7 @@ To quote the whole quilt, give the design a `quilt`. Each fabric that it names h
 | `DELETE /designs/:id` | Deletes it |
 | `GET /designs/:id/yardage` | Gives each fabric's `yards`, `cuts` and `strips`, and any `quilt`'s finished size. Takes `increment` |
 | `GET /designs/:id/chart.csv` | Downloads the cutting chart. Takes `increment`, and `fabric` for just one |
+| `GET /healthz` | Needs no sign-in. Gets 200 if this copy can reach the database, and otherwise 503, within five seconds |
 
 However many people are guessing your password, a device that's still signed in can sign a lost phone out, with `GET /sessions` and `DELETE /sessions/:id`. Your password alone can once the guessing has stopped, so try again a minute later. Until then a guesser can't be told from you, and `POST /logout-everywhere` and `POST /login` can refuse the right password, from any address.
 
@@ -124,6 +125,7 @@ These are only tested:
 - That a quilt is saved, revised and removed with its design, that one which can't be made gets 400 naming the right field, and that a design from before there were quilts or seamless borders still opens. The defaults for `is_seamless`, `strip_width` and `overhang` are tested too.
 - That a design with no seamless border gets the same quote and chart as before there were any.
 - That a quilter who makes changes without end is slowed down. It's proved that every route which changes designs shares this one limit.
+- That the health check gets 503 within five seconds while the database refuses connections or is silent, and 200 once it's back.
 - That every length is accepted as a decimal, a fraction or a mixed number.
 - That a route quotes the design, the increment and the fabric that were asked for, and turns the quote into JSON or CSV.
 - That the largest designs' quotes and charts come within a request's time and memory, and that writing one out doesn't panic.

@@ -37,7 +37,7 @@ claim never uses Db.write except [saved.update, saved.next_id]
 fn add_routes(edit router: http.Router<Text>) {
   accounts.add_routes(edit router)
   design_routes.add_routes(edit router)
-  router.health("/healthz", () => true)
+  router.health("/healthz", database.is_reachable)
 }
 
 // HOSTS lists the names that the server answers to, and DATABASE_URL names the database.
