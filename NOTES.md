@@ -1,8 +1,5 @@
 # Notes
 
-## Open questions about the spec
-- What should a seamless border in a one-way print do? The ticket puts all four lengths along the bolt, but that would rotate the top and bottom, which SPEC.md and rule 2 forbid. So for now those two are cut whole across the fabric, and the design gets 400 if they're too long for that, as they are for most bed quilts. Allowing them along the bolt would need an exception to rule 2, and the print would run sideways there.
-
 ## Rules that must always hold
 1. Every piece I cut is its finished size plus the seam allowance on each side, in exact eighths of an inch. A binding has no finished size, and is cut at the width that I give.
 2. Nothing from my one-way print is rotated, borders and backing included.

@@ -74,7 +74,7 @@ To quote the whole quilt, give the design a `quilt`. Each fabric that it names h
 |-|-|
 | `POST /join`, `POST /login` | Takes a `name` and a `password`, and returns a `token` |
 | `POST /logout` | Signs this device out |
-| `GET /sessions` | Lists your signed-in devices |
+| `GET /sessions` | Lists your signed-in devices. A session's `device` is empty if it isn't recognized, as with curl or a phone app |
 | `DELETE /sessions/:id` | Signs one out, such as a lost phone |
 | `POST /logout-everywhere` | Takes a `name` and a `password`, and signs every device out. It needs no token, so it works even if whoever has the lost phone keeps signing you out. It can get 429 while someone is guessing your password |
 | `POST /password` | Takes `old_password` and `new_password`, signs every device out, and returns a new `token` |

@@ -68,6 +68,14 @@ test "the laptop signs a lost phone out, and it stays out after a restart" {
   })
 }
 
+test "a session's device is empty if it isn't recognized" {
+  with_server(() => {
+    app = anonymous().with_header("user-agent", each("curl/8.5.0", "okhttp/4.12"))
+    ann = as_user("ann").with_login(app.post("/join", login_of("ann")))
+    expect ann.get("/sessions").text_at("sessions.0.device") == ""
+  })
+}
+
 test "a quilter can't end a session that isn't theirs" {
   with_server(() => {
     (ann, bo) = (join("ann"), join("bo"))
