@@ -54,7 +54,7 @@ Save a design, ask for its yardage at a shop that cuts quarter yards, and downlo
 
 - Sizes are finished ones, in inches and whole eighths: `2.5` or `"2 1/2"`. The seam allowance is 1/4 unless you give one.
 - `width` runs across the fabric, and `height` along the bolt. `is_directional` marks a one-way print.
-- In a plain fabric with up to eight of the block's pieces, the way round that you enter a rectangle never changes how much you buy. Each entry in `pieces` is one piece, whatever its count, and borders, binding and backing aren't counted. With more than eight it can, as NOTES.md explains.
+- In a plain fabric with up to eight of the block's pieces, the way round that you enter a rectangle never changes how much you buy. With more than eight it can, as NOTES.md explains. Each entry in `pieces` is one piece, whatever its count, and borders, binding and backing aren't counted.
 - A shape is a `square`, a `rectangle` (the only one with a `height`), a `half_square_triangle` (whose width is a short side) or a `quarter_square_triangle` (whose width is the long side).
 - `increment` is in yards, and is 1/8 unless you give one.
 
