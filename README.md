@@ -54,7 +54,7 @@ Save a design, ask for its yardage at a shop that cuts quarter yards, and downlo
 
 - Sizes are finished ones, in inches and whole eighths: `2.5` or `"2 1/2"`. The seam allowance is 1/4 unless you give one.
 - `width` runs across the fabric, and `height` along the bolt. `is_directional` marks a one-way print.
-- In a plain fabric with up to eight of the block's pieces, the way round that you enter a rectangle never changes how much you buy. With more than eight it can, as NOTES.md explains. Each entry in `pieces` is one piece, whatever its count, and borders, binding and backing aren't counted.
+- In a plain fabric with up to eight of the block's pieces, the way round that you enter a rectangle never changes how much you buy. With nine or more the quote is still enough, but entering one the other way round can make it shorter or longer. Each entry in `pieces` is one piece, whatever its shape or count, and borders, binding and backing aren't counted.
 - A shape is a `square`, a `rectangle` (the only one with a `height`), a `half_square_triangle` (whose width is a short side) or a `quarter_square_triangle` (whose width is the long side).
 - `increment` is in yards, and is 1/8 unless you give one.
 
@@ -82,7 +82,7 @@ To quote the whole quilt, give the design a `quilt`. Each fabric that it names h
 | `GET /designs` | Lists yours, 100 at a time. Pass a page's `next` as `after` |
 | `GET /designs/:id` | Returns `version` and `design` |
 | `PUT /designs/:id` | Takes the same two back. It gets 409 if another device has saved since that version |
-| `DELETE /designs/:id` | Deletes it |
+| `DELETE /designs/:id` | Deletes it for good, and needs no version |
 | `GET /designs/:id/yardage` | Gives each fabric's `yards`, `cuts` and `strips`, and any `quilt`'s finished size. Takes `increment` |
 | `GET /designs/:id/chart.csv` | Downloads the cutting chart. Takes `increment`, and `fabric` for just one |
 | `GET /healthz` | Needs no sign-in. Gets 200 if this copy can reach the database, and otherwise 503, within five seconds |
