@@ -978,6 +978,145 @@ test "a Friendship Star is quoted with its whole quilt, and as before once that'
   })
 }
 
+fn chart_of(quilter: TestClient, path: Str) -> List<Text> {
+  csv.rows(quilter.get("{path}/chart.csv").body, ',').map(row => row.join("|"))
+}
+
+test "a one-way print's side borders may be just as wide as the fabric" {
+  with_server(() => {
+    ann = join("ann")
+    sent = red_quilt(red_borders(1, "39 1/2", `"width":10,"height":10`), is_directional: true)
+    quoted = quote_of(ann, sent)
+    expect quoted.json_at("quilt") == `{"width":"89","height":"89"}`
+    expect quoted.text_at("fabrics.0.strips_length") == "221"
+    expect chart_of(ann, "/designs/1")[1..] == [
+      "red|6 1/4 yd||||||||",
+      "red||5|40 in|border 1|1|40 in|40 in|no|join end to end with straight seams, then cut two lengths of 89 1/2 in",
+      "red||2|10 1/2 in|border 1 sides|1|40 in|10 1/2 in|no|",
+    ]
+  })
+}
+
+test "a joined border round a seamless one has sides of its own only in a one-way print" {
+  with_server(() => {
+    ann = join("ann")
+    bordered = """
+      \{"width":20,"height":30,
+      "borders":[\{"fabric":"red","width":2,"is_seamless":true},\{"fabric":"red","width":3}]}
+      """
+    one_way = quote_of(ann, red_quilt(bordered, is_directional: true))
+    expect one_way.json_at("quilt") == `{"width":"30","height":"40"}`
+    expect one_way.text_at("fabrics.0.strips_length") == "44"
+    expect chart_of(ann, "/designs/1")[1..] == [
+      "red|1 1/4 yd||||||||",
+      "red||1|34 1/2 in|border 2 sides|2|3 1/2 in|34 1/2 in|no|",
+      "red||||border 1 sides|2|2 1/2 in|30 1/2 in|no|",
+      "red||||border 1 top and bottom|1|24 1/2 in|2 1/2 in|no|",
+      "red||2|3 1/2 in|border 2|1|40 in|3 1/2 in|no|join end to end with straight seams, then cut two lengths of 30 1/2 in",
+      "red||1|2 1/2 in|border 1 top and bottom|1|24 1/2 in|2 1/2 in|no|",
+    ]
+
+    in_plain = quote_of(ann, red_quilt(bordered))
+    expect in_plain.text_at("fabrics.0.strips_length") == "44 1/2"
+    expect not in_plain.contains("border 2 sides")
+  })
+}
+
+fn expect_refusal(reply: Reply, code: Str, field: Str) {
+  expect (reply.status(), reply.text_at("error"), reply.text_at("field")) == (400, code, field)
+}
+
+test "each way that a border can't be cut has its own refusal" {
+  with_server(() => {
+    ann = join("ann")
+    (small, large) = (`"width":10,"height":10`, `"width":84,"height":84`)
+    for (sent, code, field, message) in [
+      (
+        red_quilt(red_borders(1, "39 5/8", small), is_directional: true),
+        "too_wide",
+        "width",
+        "with its seam allowances, this border's side is wider than its one-way print",
+      ),
+      (
+        red_quilt(with_seamless(red_borders(1, "39 5/8", small))),
+        "too_wide",
+        "width",
+        "with its seam allowances, this seamless border is wider than its fabric",
+      ),
+      (
+        red_quilt(with_seamless(red_borders(1, "4", large)), is_directional: true),
+        "too_wide",
+        "is_seamless",
+        "this border's top and bottom are too long to cut whole without rotating its one-way print",
+      ),
+      (
+        red_quilt(red_borders(1, "4", small), "1/2", is_directional: true),
+        "too_narrow",
+        "fabric",
+        "one join would use up this fabric's whole width",
+      ),
+    ] {
+      refused = ann.post("/designs", sent)
+      expect_refusal(refused, code, "quilt.borders[0].{field}")
+      expect refused.text_at("message") == "quilt.borders[0].{field}: {message}"
+    }
+  })
+}
+
+test "a design with many faults is refused for one at a time, in order" {
+  with_server(() => {
+    ann = join("ann")
+    var sent = json.decode<json.Tree>("""
+      \{"name":"Faulty","blocks":1,"fabrics":[
+      \{"name":"red","usable_width":40,"is_directional":false},
+      \{"name":"red","usable_width":40,"is_directional":false}],
+      "pieces":[\{"label":"A","fabric":"red","shape":"square","width":50,"per_block":1}],
+      "quilt":\{"width":1000,"height":1000,"borders":[\{"fabric":"navy","width":4}],
+      "binding":\{"fabric":"navy"},"backing":\{"fabric":"navy"}}}
+      """)
+
+    expect_refusal(ann.post("/designs", sent.json()), "repeated_fabric", "fabrics[1].name")
+    expect sent.remove_at(["fabrics", "1"]) is not none
+    expect_refusal(ann.post("/designs", sent.json()), "too_wide", "pieces[0].width")
+    expect sent.remove_at(["pieces", "0"]) is not none
+    expect_refusal(ann.post("/designs", sent.json()), "too_large", "quilt.width")
+    expect sent.put_at(["quilt", "width"], :text("60"))
+    expect_refusal(ann.post("/designs", sent.json()), "too_large", "quilt.height")
+    expect sent.put_at(["quilt", "height"], :text("72"))
+    for (name, field) in [
+      ("borders", "borders[0]"),
+      ("binding", "binding"),
+      ("backing", "backing"),
+    ] {
+      expect_refusal(ann.post("/designs", sent.json()), "unknown_fabric", "quilt.{field}.fabric")
+      expect sent.remove_at(["quilt", name]) is not none
+    }
+
+    expect ann.post("/designs", sent.json()).status() == 201
+  })
+}
+
+test "a chart's file is named for its fabric" {
+  with_server(() => {
+    ann = join("ann")
+    _ = quote_of(ann, red_quilt(`{"width":9,"height":9}`))
+    expect ann.get("/designs/1/chart.csv").header("content-disposition")
+      == `attachment; filename="cutting-chart.csv"; filename*=UTF-8''cutting-chart.csv`
+    expect ann.get("/designs/1/chart.csv?fabric=red").header("content-disposition")
+      == `attachment; filename="cutting-chart-red.csv"; filename*=UTF-8''cutting-chart-red.csv`
+  })
+}
+
+test "a design with no fabrics has an empty quote, and a chart of just the headings" {
+  with_server(() => {
+    ann = join("ann")
+    expect quote_of(ann, `{"name":"Empty","blocks":1,"fabrics":[],"pieces":[]}`).body
+      == `{"increment":"1/8","fabrics":[]}`
+    expect chart_of(ann, "/designs/1")
+      == ["Fabric|Buy|Strips to cut|Strip length|Piece|Cuts per strip|Across|Along|Rotated|Then"]
+  })
+}
+
 // A Sawtooth Star with every part of a quilt.
 fn whole_star(name: Str) -> Text {
   with_quilt(star_named(name), """

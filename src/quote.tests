@@ -155,11 +155,13 @@ fn ways_to_enter(plan: Design) -> List<Design> {
   ways
 }
 
+fn expect_quote(plan: Design, strips_length: Str, yards: Str) {
+  quoted = for_design(plan, eighth_yard).fabrics[0]
+  expect "{quoted.strips_length}" == strips_length and "{quoted.yards}" == yards
+}
+
 fn expect_each_way(plan: Design, strips_length: Str, yards: Str) {
-  for way in ways_to_enter(plan) {
-    quoted = for_design(way, eighth_yard).fabrics[0]
-    expect "{quoted.strips_length}" == strips_length and "{quoted.yards}" == yards
-  }
+  for way in ways_to_enter(plan) { expect_quote(way, strips_length, yards) }
 }
 
 fn runs_of(plan: Design) -> List<strips.Run> {
@@ -256,4 +258,13 @@ test "with up to eight pieces in a plain fabric, the way round that they're ente
     other.pieces[at] = Piece { ..each, width: height, height: each.width }
     expect for_design(other, eighth_yard).fabrics[0].strips_length == length
   }
+}
+
+test "eight pieces are tried every way round, and with a ninth the way they're entered can matter" {
+  squares = List.filled(7, piece_of("red", :square, inch, 1))
+  (wide, tall) =
+    (rectangles(9, [(24, 20, 1), (16, 3, 2)]), rectangles(9, [(24, 20, 1), (3, 16, 2)]))
+  expect_each_way(Design { ..wide, pieces: wide.pieces + squares[..6] }, "186", "5 1/4")
+  expect_quote(Design { ..wide, pieces: wide.pieces + squares }, "216", "6")
+  expect_quote(Design { ..tall, pieces: tall.pieces + squares }, "186", "5 1/4")
 }
