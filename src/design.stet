@@ -39,8 +39,7 @@ pub fn Design.problem(self) -> Problem? {
   }
 
   for at, each in @pieces {
-    fabric =
-      @fabrics.first_where(fabric => fabric.name == each.fabric) else return :unknown_fabric(at)
+    fabric = layout.fabric_named(each.fabric, @fabrics) else return :unknown_fabric(at)
     size = each.cut_size(@seam_allowance)
     if not fabric.has_room_for(size.width, size.height) { return :too_wide(at) }
   }
@@ -80,38 +79,44 @@ pub fn Design.check(self, path: Str = "") {
         code: "too_wide",
       ),
     )
-    :in_quilt(:unknown_fabric(kind)) => ("quilt.{kind.field()}.fabric", unknown_fabric())
-    :in_quilt(:narrow_fabric(:sides(at, _))) => (
+    :in_quilt(inner) => quilt_refusal(inner)
+  }
+
+  fail error.with_field(refusal, "{path}{field}")
+}
+
+// Returns the field at fault, and the 400.
+fn quilt_refusal(problem: quilt.Problem) -> (Text, error.Error) {
+  match problem {
+    :width_over_limit => ("quilt.width", too_large())
+    :height_over_limit => ("quilt.height", too_large())
+    :unknown_fabric(part) => ("quilt.{part.field()}.fabric", unknown_fabric())
+    :no_room_to_join(part) => (
+      "quilt.{part.field()}.fabric",
+      error.bad_request("one join would use up this fabric's whole width", code: "too_narrow"),
+    )
+    :no_room_for_one_way_sides(at) => (
       "quilt.borders[{at}].width",
       error.bad_request(
         "with its seam allowances, this border's side is wider than its one-way print",
         code: "too_wide",
       ),
     )
-    :in_quilt(:narrow_fabric(:seamless_sides(at, _))) => (
+    :no_room_for_seamless_width(at) => (
       "quilt.borders[{at}].width",
       error.bad_request(
         "with its seam allowances, this seamless border is wider than its fabric",
         code: "too_wide",
       ),
     )
-    // The sides were checked first, so only a one-way print gets here.
-    :in_quilt(:narrow_fabric(:seamless_top_and_bottom(at, _))) => (
+    :no_room_for_one_way_top(at) => (
       "quilt.borders[{at}].is_seamless",
       error.bad_request(
         "this border's top and bottom are too long to cut whole without rotating its one-way print",
         code: "too_wide",
       ),
     )
-    :in_quilt(:narrow_fabric(kind)) => (
-      "quilt.{kind.field()}.fabric",
-      error.bad_request("one join would use up this fabric's whole width", code: "too_narrow"),
-    )
-    :in_quilt(:too_wide) => ("quilt.width", too_large())
-    :in_quilt(:too_high) => ("quilt.height", too_large())
   }
-
-  fail error.with_field(refusal, "{path}{field}")
 }
 
 fn unknown_fabric() -> error.Error {

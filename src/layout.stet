@@ -9,6 +9,10 @@ import ./strips { Run, Side, Strip }
 // A fabric whose print runs one way is directional.
 pub data Fabric is Json, Row { name: Name, usable_width: Length, is_directional: Bool }
 
+pub fn fabric_named(name: Str, fabrics: [Fabric]) -> read Fabric? {
+  fabrics.first_where(fabric => fabric.name == name)
+}
+
 // Which way a cut has to lie on its fabric. With `either_way`, the layout chooses.
 pub type Lie = either_way | as_drawn | rotated
 

@@ -1,14 +1,23 @@
-// The whole quilt that a design's blocks are sewn into, and what makes one fit to save.
+// The quilt that a design's blocks are sewn into, and what makes one fit to save. Once it's
+// accepted, src/quilt_cuts.stet says what to cut for it.
 import json { Json }
 import ./layout { Fabric }
 import ./measure { Eighths, inch }
 import ./piece { Length, Name, SeamAllowance }
 import ./strips { Side }
 
-// A seamless border's four lengths are each cut whole, and not from joined strips.
+// A border has four lengths: two sides, a top and a bottom.
 pub data Border is Json { fabric: Name, width: Length, is_seamless: Bool = false }
 
 type Borders = List<Border> where it.size <= 10, "must have at most 10 borders"
+
+// Which of a border's lengths are cut from joined strips. The others are each cut in one piece.
+pub type Joins = all_four | top_and_bottom | seamless
+
+// Sides that were cut from strips across a one-way print would be turned.
+pub fn Border.joins_in(self, fabric: Fabric) -> Joins {
+  if @is_seamless { :seamless } else if fabric.is_directional { :top_and_bottom } else { :all_four }
+}
 
 // `strip_width` is what's cut, with no seam allowance added.
 pub data Binding is Json { fabric: Name, strip_width: Length = inch * 5 / 2 }
@@ -52,106 +61,72 @@ pub fn Quilt.size_with(self, border_count: Size) -> Dimensions {
 
 pub fn Quilt.finished_size(self) -> Dimensions { @size_with(@borders.size) }
 
-// Something to cut for a quilt, besides its blocks.
-pub data Part { fabric: Name, kind: Kind }
+// Something in a quilt that names a fabric.
+pub type Part = border(at: Size) | binding | backing
 
-// A joined border's `sides` are a part of their own only in a one-way print, where they're cut
-// whole.
-pub type Kind =
-  | border(at: Size, width: Length)
-  | sides(at: Size, width: Length)
-  | seamless_sides(at: Size, width: Length)
-  | seamless_top_and_bottom(at: Size, width: Length)
-  | binding(strip_width: Length)
-  | backing(Overhang)
-
-pub fn Quilt.parts(self) -> List<Part> {
-  claim never panics
-  claim terminates
-
-  // Each part that the quilt has is listed once, in order, and nothing else is.
-  spec end = 2 * @borders.size
-  claim result.size
-    == end + (if @binding is none { 0 } else { 1 }) + (if @backing is none { 0 } else { 1 })
-  claim every at, border in @borders {
-    spec (first, second) = (result[2 * at], result[2 * at + 1])
-    first.fabric == border.fabric
-      and second.fabric == border.fabric
-      and if border.is_seamless {
-        first.kind == :seamless_sides(at, border.width)
-          and second.kind == :seamless_top_and_bottom(at, border.width)
-      } else {
-        first.kind == :border(at, border.width) and second.kind == :sides(at, border.width)
-      }
+// Where a part is in its quilt's JSON.
+pub fn Part.field(self) -> Text {
+  match self {
+    :border(at) => "borders[{at}]"
+    :binding => "binding"
+    :backing => "backing"
   }
+}
 
-  claim if @binding is some(binding) {
-    result[end] == Part { fabric: binding.fabric, kind: :binding(binding.strip_width) }
-  }
+// Each case is one refusal, which src/design.stet puts into words. A Size is a border's position.
+pub type Problem =
+  | width_over_limit
+  | height_over_limit
+  | unknown_fabric(Part)
+  | no_room_to_join(Part)
+  | no_room_for_one_way_sides(Size)
+  | no_room_for_seamless_width(Size)
+  | no_room_for_one_way_top(Size)
 
-  claim if @backing is some(backing) {
-    result[result.size - 1] == Part { fabric: backing.fabric, kind: :backing(backing.overhang) }
-  }
+pub fn Quilt.problem(self, fabrics: [Fabric], seam: SeamAllowance) -> Problem? {
+  size = @finished_size()
+  if size.width > piece.max_length { return :width_over_limit }
+  if size.height > piece.max_length { return :height_over_limit }
 
-  claim every each in result { @agrees_with(each.kind) }
-
-  var parts = List<Part>()
   for at, border in @borders {
-    (first, second) = if border.is_seamless {
-      (Kind.seamless_sides(at, border.width), Kind.seamless_top_and_bottom(at, border.width))
-    } else {
-      (Kind.border(at, border.width), Kind.sides(at, border.width))
-    }
-
-    parts.push(Part { fabric: border.fabric, kind: first })
-    parts.push(Part { fabric: border.fabric, kind: second })
+    fabric = layout.fabric_named(border.fabric, fabrics) else return :unknown_fabric(:border(at))
+    if @border_problem(at, fabric, seam) is some(problem) { return problem }
   }
 
   if @binding is some(binding) {
-    parts.push(Part { fabric: binding.fabric, kind: :binding(binding.strip_width) })
+    fabric = layout.fabric_named(binding.fabric, fabrics) else return :unknown_fabric(:binding)
+    if not has_room_to_join(fabric, loss: binding.strip_width) { return :no_room_to_join(:binding) }
   }
 
   if @backing is some(backing) {
-    parts.push(Part { fabric: backing.fabric, kind: :backing(backing.overhang) })
+    fabric = layout.fabric_named(backing.fabric, fabrics) else return :unknown_fabric(:backing)
+    if not has_room_to_join(fabric, loss: seam * 2) { return :no_room_to_join(:backing) }
   }
 
-  parts
+  none
 }
 
-// A top and a bottom span their own border, so only its true width keeps them within the quilt's.
-pub spec fn Quilt.agrees_with(self, kind: Kind) -> Bool {
-  if kind is :seamless_top_and_bottom(at, width) {
-    at < @borders.size and @borders[at].width == width
+fn Quilt.border_problem(self, at: Size, fabric: Fabric, seam: SeamAllowance) -> Problem? {
+  proved require at < @borders.size
+
+  border = @borders[at]
+  is_too_wide = border.width + seam * 2 > fabric.usable_width
+  match border.joins_in(fabric) {
+    :all_four | :top_and_bottom if not has_room_to_join(fabric, loss: seam * 2) =>
+      :no_room_to_join(:border(at))
+    :top_and_bottom if is_too_wide => :no_room_for_one_way_sides(at)
+    :seamless if is_too_wide => :no_room_for_seamless_width(at)
+
+    // A top and a bottom can't be rotated to lie along a one-way print, so they have to fit across.
+    :seamless
+      if fabric.is_directional and @size_with(at + 1).width + seam * 2 > fabric.usable_width =>
+        :no_room_for_one_way_top(at)
+    else => none
   }
 }
 
-pub fn Part.is_cut_from(self, fabric: Fabric) -> Bool {
-  @fabric == fabric.name and (fabric.is_directional or @kind is not :sides(_, _))
-}
-
-// Where a part is in its quilt's JSON.
-pub fn Kind.field(self) -> Text {
-  match self {
-    :border(at, _) | :sides(at, _) | :seamless_sides(at, _) | :seamless_top_and_bottom(at, _) =>
-      "borders[{at}]"
-    :binding(_) => "binding"
-    :backing(_) => "backing"
-  }
-}
-
-// Strips have to be wider than a join uses up, or adding one would gain nothing. A top and a bottom
-// can't be rotated to lie along a one-way print, so there they have to fit across it.
-pub fn Kind.has_room_in(self, whole: Quilt, fabric: Fabric, seam: SeamAllowance) -> Bool {
-  match self {
-    :border(_, _) | :backing(_) => seam * 2 < fabric.usable_width
-    :sides(_, width) | :seamless_sides(_, width) => width + seam * 2 <= fabric.usable_width
-    :seamless_top_and_bottom(at, width) => {
-      across = if fabric.is_directional { whole.size_with(at).width + width * 2 } else { width }
-      across + seam * 2 <= fabric.usable_width
-    }
-    :binding(strip_width) => strip_width < fabric.usable_width
-  }
-}
+// Strips have to be wider than a join uses up, or adding one would gain nothing.
+fn has_room_to_join(fabric: Fabric, loss: Eighths) -> Bool { loss < fabric.usable_width }
 
 pub spec fn Quilt.is_within_limits(self) -> Bool {
   @width_with(@borders.size) <= 1_000 * 8 and @height_with(@borders.size) <= 1_000 * 8
@@ -171,6 +146,19 @@ pub spec fn Quilt.can_be_made(self, fabrics: [Fabric], seam: Int) -> Bool {
     }
 }
 
+// Whether this fabric is wide enough for everything in the quilt that names it.
+pub spec fn Quilt.has_room_in(self, fabric: Fabric, seam: Int) -> Bool {
+  (every at, border in @borders {
+    if border.fabric == fabric.name { can_cut_border(fabric, border, @width_with(at), seam) }
+  })
+    and (if @binding is some(binding) and binding.fabric == fabric.name {
+      can_join(fabric, binding.fabric, Int(binding.strip_width))
+    })
+    and if @backing is some(backing) and backing.fabric == fabric.name {
+      can_join(fabric, backing.fabric, 2 * seam)
+    }
+}
+
 // `inside_width` is that of the quilt so far.
 spec fn can_cut_border(fabric: Fabric, border: Border, inside_width: Int, seam: Int) -> Bool {
   (width, usable) = (Int(border.width), Int(fabric.usable_width))
@@ -186,22 +174,4 @@ spec fn can_cut_border(fabric: Fabric, border: Border, inside_width: Int, seam: 
 
 spec fn can_join(fabric: Fabric, name: Str, loss: Int) -> Bool {
   fabric.name == name and Int(fabric.usable_width) > loss
-}
-
-pub type Problem = unknown_fabric(Kind) | narrow_fabric(Kind) | too_wide | too_high
-
-pub fn Quilt.problem(self, fabrics: [Fabric], seam: SeamAllowance) -> Problem? {
-  size = @finished_size()
-  if size.width > piece.max_length { return :too_wide }
-  if size.height > piece.max_length { return :too_high }
-
-  for each in @parts() {
-    fabric = fabrics.first_where(fabric => fabric.name == each.fabric)
-      else return :unknown_fabric(each.kind)
-    if each.is_cut_from(fabric) and not each.kind.has_room_in(self, fabric, seam) {
-      return :narrow_fabric(each.kind)
-    }
-  }
-
-  none
 }

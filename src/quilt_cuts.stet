@@ -5,18 +5,14 @@ import ./joining { Joined }
 import ./layout { Cut, Fabric, Lie }
 import ./measure { Eighths, inch }
 import ./piece { Length, Name, SeamAllowance }
-import ./quilt { Dimensions, Kind, Overhang, Quilt }
+import ./quilt { Dimensions, Overhang, Quilt }
 import ./strips { Side }
 
 // This is for turning the corners, and for joining the two ends.
 const extra_binding = inch * 10
 
 pub fn from_fabric(whole: Quilt, fabric: Fabric, seam: SeamAllowance) -> List<Cut> {
-  proved require whole.is_within_limits()
-  proved require every each in whole.parts() {
-    if each.is_cut_from(fabric) { each.kind.has_room_in(whole, fabric, seam) }
-  }
-
+  proved require whole.is_within_limits() and whole.has_room_in(fabric, Int(seam))
   claim never panics
   claim terminates
   claim are_cuts_of(result, whole, fabric, Int(seam))
@@ -29,80 +25,78 @@ pub fn from_fabric(whole: Quilt, fabric: Fabric, seam: SeamAllowance) -> List<Cu
   claim result.size <= 22
     and every cut in result { fabric.can_yield(cut) and layout.is_within_limits(cut) }
 
-  whole.parts()
-    .filter(each => each.is_cut_from(fabric))
-    .map(each => cut_for(each.kind, whole, fabric, seam))
+  var cuts = List<Cut>()
+  for at, border in whole.borders {
+    invariant are_cuts_of_borders(cuts, whole, at, fabric, Int(seam)) and cuts.size <= 2 * at
+    invariant every i, done in whole.borders[..at] {
+      if done.is_seamless and done.fabric == fabric.name {
+        goes_round_without_seams(cuts, whole, i, Int(seam))
+      }
+    }
+
+    if border.fabric == fabric.name { cuts.append(border_cuts(whole, at, fabric, seam)) }
+  }
+
+  if whole.binding is some(binding) and binding.fabric == fabric.name {
+    cuts.push(binding_cut(whole.finished_size(), binding.strip_width, fabric))
+  }
+
+  if whole.backing is some(backing) and backing.fabric == fabric.name {
+    cuts.push(backing_cut(whole.finished_size(), backing.overhang, fabric, seam))
+  }
+
+  cuts
 }
 
-fn cut_for(kind: Kind, whole: Quilt, fabric: Fabric, seam: SeamAllowance) -> Cut {
-  proved require whole.is_within_limits() and kind.has_room_in(whole, fabric, seam)
-  proved require whole.agrees_with(kind)
-  claim is_cut_for(result, kind, whole, fabric, Int(seam))
-  claim fabric.can_yield(result) and layout.is_within_limits(result)
+// The sides go on first, and the top and bottom then span them too.
+fn border_cuts(whole: Quilt, at: Size, fabric: Fabric, seam: SeamAllowance) -> List<Cut> {
+  proved require at < whole.borders.size and whole.borders[at].fabric == fabric.name
+  proved require whole.is_within_limits() and whole.has_room_in(fabric, Int(seam))
+  claim are_border_cuts(result, whole, at, fabric, Int(seam))
+  claim every cut in result { fabric.can_yield(cut) and layout.is_within_limits(cut) }
 
-  match kind {
-    :border(at, width) => border_cut("border {at + 1}", whole.size_with(at), width, fabric, seam)
-    :sides(at, width) | :seamless_sides(at, width) =>
-      sides_cut("border {at + 1} sides", whole.size_with(at), width, seam)
-    :seamless_top_and_bottom(at, width) =>
-      top_and_bottom_cut("border {at + 1} top and bottom", whole.size_with(at), width, fabric, seam)
-    :binding(strip_width) => binding_cut(whole.finished_size(), strip_width, fabric)
-    :backing(overhang) => backing_cut(whole.finished_size(), overhang, fabric, seam)
+  // The joined strips have as much fabric in them as they add to the quilt.
+  claim if not whole.borders[at].is_seamless {
+    area_of(result[0]) >= area_to_join(whole, at, fabric)
+  }
+
+  (border, inside) = (whole.borders[at], whole.size_with(at))
+  width = border.width + seam * 2
+  (sides, top) = (inside.height + seam * 2, inside.width + border.width * 2 + seam * 2)
+  label = "border {at + 1}"
+  match border.joins_in(fabric) {
+    :all_four => [joined_cut(label, :border(sides, top), width, (sides + top) * 2, fabric, seam)]
+    :top_and_bottom => [
+      joined_cut(label, :top_and_bottom(top), width, top * 2, fabric, seam),
+      sides_cut(label, width, sides),
+    ]
+    :seamless => [sides_cut(label, width, sides), top_and_bottom_cut(label, width, top, fabric)]
   }
 }
 
-// The sides go on first, and the top and bottom then span them too. Sides that were cut across a
-// one-way print would be turned, so they're left out.
-fn border_cut(
+// Strips of `width` that come to `length` once they're joined.
+fn joined_cut(
   label: Name,
-  inside: Dimensions,
-  width: Length,
+  joined: Joined,
+  width: Side,
+  length: Side,
   fabric: Fabric,
   seam: SeamAllowance,
 ) -> Cut {
-  // The strips have as much fabric in them as the border adds to the quilt, less any whole sides.
-  spec added = 2 * Int(width) * (Int(inside.width) + Int(inside.height) + 2 * Int(width))
-  spec in_sides = if fabric.is_directional { 2 * Int(width) * Int(inside.height) } else { 0 }
-  claim area_of(result) >= added - in_sides
-
-  (sides, top) = (inside.height + seam * 2, inside.width + width * 2 + seam * 2)
-  (joined, length) = if fabric.is_directional {
-    (Joined.top_and_bottom(top), top * 2)
-  } else {
-    (Joined.border(sides, top), (sides + top) * 2)
-  }
-
   count = joining.strips_needed(length, fabric.usable_width, loss: seam * 2)
-  full_strips(label, joined, width + seam * 2, count, fabric)
+  full_strips(label, joined, width, count, fabric)
 }
 
-fn sides_cut(label: Name, inside: Dimensions, width: Length, seam: SeamAllowance) -> Cut {
-  Cut {
-    label,
-    shape: :rectangle,
-    width: width + seam * 2,
-    height: inside.height + seam * 2,
-    count: 2,
-    lie: :as_drawn,
-  }
+fn sides_cut(border_label: Str, width: Side, length: Side) -> Cut {
+  label = "{border_label} sides"
+  Cut { label, shape: :rectangle, width, height: length, count: 2, lie: :as_drawn }
 }
 
 // These are rotated to lie along the bolt, unless that would turn a one-way print.
-fn top_and_bottom_cut(
-  label: Name,
-  inside: Dimensions,
-  width: Length,
-  fabric: Fabric,
-  seam: SeamAllowance,
-) -> Cut {
-  Cut {
-    label,
-    shape: :rectangle,
-    width: inside.width + width * 2 + seam * 2,
-    height: width + seam * 2,
-    count: 2,
-    lie: if fabric.is_directional { :as_drawn } else { :rotated },
-  }
+fn top_and_bottom_cut(border_label: Str, width: Side, length: Side, fabric: Fabric) -> Cut {
+  label = "{border_label} top and bottom"
+  lie: Lie = if fabric.is_directional { :as_drawn } else { :rotated }
+  Cut { label, shape: :rectangle, width: length, height: width, count: 2, lie }
 }
 
 fn binding_cut(size: Dimensions, strip_width: Length, fabric: Fabric) -> Cut {

@@ -1,67 +1,89 @@
 // What a quilt's cuts have to be, in exact eighths of an inch. Only claims use this.
 part of quilt_cuts
 
-// Whether there's one cut for each of the quilt's parts that comes from this fabric, in order.
+// Whether these are just the cuts that come from this fabric: those of its borders, from the
+// innermost, and then any binding's and any backing's.
 pub spec fn are_cuts_of(cuts: [Cut], whole: Quilt, fabric: Fabric, seam: Int) -> Bool {
-  parts = whole.parts().filter(each => {
-    each.fabric == fabric.name and if each.kind is :sides(_, _) { fabric.is_directional }
-  })
-
-  cuts.size == parts.size
-    and every at, each in parts { is_cut_for(cuts[at], each.kind, whole, fabric, seam) }
+  (width, height) = (whole.width_with(whole.borders.size), whole.height_with(whole.borders.size))
+  bindings = if whole.binding is some(binding) and binding.fabric == fabric.name { 1 } else { 0 }
+  backings = if whole.backing is some(backing) and backing.fabric == fabric.name { 1 } else { 0 }
+  end = cuts.size - bindings - backings
+  end >= 0
+    and are_cuts_of_borders(cuts[..end], whole, whole.borders.size, fabric, seam)
+    and (if bindings == 1 and whole.binding is some(binding) {
+      is_binding(cuts[end], width, height, Int(binding.strip_width), fabric)
+    })
+    and if backings == 1 and whole.backing is some(backing) {
+      margins = 2 * (Int(backing.overhang) + seam)
+      makes_backing(cuts[cuts.size - 1], width + margins, height + margins, fabric, seam)
+    }
 }
 
-spec fn is_cut_for(cut: Cut, kind: Kind, whole: Quilt, fabric: Fabric, seam: Int) -> Bool {
-  (width, height) = (whole.width_with(whole.borders.size), whole.height_with(whole.borders.size))
-  cut.shape is :rectangle and match kind {
-    :border(at, border_width) => cut.label.bytes == "border " + decimal(at + 1)
-      and makes_border(
-        cut,
-        whole.width_with(at),
-        whole.height_with(at),
-        Int(border_width),
-        fabric,
-        seam,
-      )
-    :sides(at, border_width) | :seamless_sides(at, border_width) => cut.label.bytes
-        == "border " + decimal(at + 1) + " sides"
-      and cut.joined is none
-      and cut.lie is :as_drawn
-      and cut.count == 2
-      and Int(cut.width) == Int(border_width) + 2 * seam
-      and Int(cut.height) == whole.height_with(at) + 2 * seam
-    :seamless_top_and_bottom(at, border_width) => cut.label.bytes
-        == "border " + decimal(at + 1) + " top and bottom"
-      and cut.joined is none
-      and (if fabric.is_directional { cut.lie is :as_drawn } else { cut.lie is :rotated })
-      and cut.count == 2
-      and Int(cut.width) == whole.width_with(at) + 2 * Int(border_width) + 2 * seam
-      and Int(cut.height) == Int(border_width) + 2 * seam
-    :binding(strip_width) => cut.label == "binding"
-      and cut.joined is some(:binding)
-      and cut.lie is :as_drawn
-      and cut.height == strip_width
-      and joins_to(cut.count, cut.width, 2 * (width + height) + 10 * 8, Int(strip_width), fabric)
-    :backing(overhang) => cut.label == "backing"
-      and makes_backing(
-        cut,
-        width + 2 * (Int(overhang) + seam),
-        height + 2 * (Int(overhang) + seam),
-        fabric,
-        seam,
-      )
+// The same, for just the first few borders.
+spec fn are_cuts_of_borders(
+  cuts: [Cut],
+  whole: Quilt,
+  border_count: Int,
+  fabric: Fabric,
+  seam: Int,
+) -> Bool {
+  decreases max(border_count, 0)
+
+  at = border_count - 1
+  border = whole.borders.get(at) else return cuts.size == 0
+  if border.fabric != fabric.name { return are_cuts_of_borders(cuts, whole, at, fabric, seam) }
+  start = cuts.size - if border.is_seamless or fabric.is_directional { 2 } else { 1 }
+  start >= 0
+    and are_cuts_of_borders(cuts[..start], whole, at, fabric, seam)
+    and are_border_cuts(cuts[start..], whole, at, fabric, seam)
+}
+
+spec fn are_border_cuts(cuts: [Cut], whole: Quilt, at: Int, fabric: Fabric, seam: Int) -> Bool {
+  border = whole.borders.get(at) else return false
+  (width, height, border_width) = (whole.width_with(at), whole.height_with(at), Int(border.width))
+  label = "border " + decimal(at + 1)
+  if border.is_seamless {
+    cuts.size == 2
+      and is_rectangle(cuts[0], label + " sides")
+      and is_unjoined_pair(cuts[0], border_width, height, seam)
+      and cuts[0].lie is :as_drawn
+      and is_rectangle(cuts[1], label + " top and bottom")
+      and is_unjoined_pair(cuts[1], width + 2 * border_width, border_width, seam)
+      and if fabric.is_directional { cuts[1].lie is :as_drawn } else { cuts[1].lie is :rotated }
+  } else {
+    cuts.size == (if fabric.is_directional { 2 } else { 1 })
+      and is_rectangle(cuts[0], label)
+      and makes_border(cuts[0], width, height, border_width, fabric, seam)
+      and if fabric.is_directional {
+        is_rectangle(cuts[1], label + " sides")
+          and is_unjoined_pair(cuts[1], border_width, height, seam)
+          and cuts[1].lie is :as_drawn
+      }
   }
+}
+
+spec fn is_rectangle(cut: Cut, label: [u8]) -> Bool {
+  cut.shape is :rectangle and cut.label.bytes == label
+}
+
+// `width` and `height` are those of the finished quilt.
+spec fn is_binding(cut: Cut, width: Int, height: Int, strip_width: Int, fabric: Fabric) -> Bool {
+  is_rectangle(cut, "binding")
+    and cut.joined is some(:binding)
+    and cut.lie is :as_drawn
+    and Int(cut.height) == strip_width
+    and joins_to(cut.count, cut.width, 2 * (width + height) + 10 * 8, strip_width, fabric)
 }
 
 // Whether there are whole lengths to fill the gap between the quilt without the border at `at` and
 // the quilt with it, once their seams are sewn.
 spec fn goes_round_without_seams(cuts: [Cut], whole: Quilt, at: Int, seam: Int) -> Bool {
   gap = whole.rim(at + 1) - whole.rim(at)
-  (any cut in cuts { is_whole_pair(cut, gap, whole.height_with(at), seam) })
-    and any cut in cuts { is_whole_pair(cut, whole.width_with(at + 1), gap, seam) }
+  (any cut in cuts { is_unjoined_pair(cut, gap, whole.height_with(at), seam) })
+    and any cut in cuts { is_unjoined_pair(cut, whole.width_with(at + 1), gap, seam) }
 }
 
-spec fn is_whole_pair(cut: Cut, width: Int, height: Int, seam: Int) -> Bool {
+spec fn is_unjoined_pair(cut: Cut, width: Int, height: Int, seam: Int) -> Bool {
   cut.joined is none
     and cut.count == 2
     and Int(cut.width) - 2 * seam == width
@@ -97,7 +119,7 @@ spec fn makes_border(
 // The panels cover `width` by `height`. They're rotated just when that's allowed and takes less.
 spec fn makes_backing(cut: Cut, width: Int, height: Int, fabric: Fabric, seam: Int) -> Bool {
   usable = Int(fabric.usable_width)
-  cut.joined is some(:backing) and match cut.lie {
+  is_rectangle(cut, "backing") and cut.joined is some(:backing) and match cut.lie {
     :as_drawn => Int(cut.height) == height
       and joins_to(cut.count, cut.width, width, 2 * seam, fabric)
       and every turned: Int {
@@ -118,3 +140,11 @@ spec fn makes_backing(cut: Cut, width: Int, height: Int, fabric: Fabric, seam: I
 }
 
 spec fn area_of(cut: Cut) -> Int { cut.count * Int(cut.width) * Int(cut.height) }
+
+// The area that the border at `at` adds to the quilt, less any sides that are cut in one piece.
+spec fn area_to_join(whole: Quilt, at: Int, fabric: Fabric) -> Int {
+  border = whole.borders.get(at) else return 0
+  (width, height, border_width) = (whole.width_with(at), whole.height_with(at), Int(border.width))
+  added = 2 * border_width * (width + height + 2 * border_width)
+  added - if fabric.is_directional { 2 * border_width * height } else { 0 }
+}
