@@ -1,8 +1,8 @@
 import ./design { Design }
-import ./layout { Fabric }
 import ./measure { Yards, inch, yard }
 import ./piece { Length, Name, Piece }
-import ./quilt { Backing, Binding, Border, Quilt }
+import ./quilt { Quilt }
+import ./samples { backed, bordered, bound, fabric_of, piece_of, seamless }
 
 fn rows_of(plan: Design) -> List<Text> {
   var sheet = sheet_for(quote.for_design(plan, Yards { length: yard / 8 }).fabrics)
@@ -13,7 +13,7 @@ fn chart_rows(name: Name, is_directional: Bool) -> List<Text> {
   plan = Design {
     name: "Rails",
     blocks: 4,
-    fabrics: [Fabric { name, usable_width: inch * 40, is_directional }],
+    fabrics: [fabric_of(name, is_directional)],
     pieces: [
       Piece {
         label: "rail",
@@ -59,7 +59,7 @@ fn goose_rows(is_directional: Bool) -> List<Text> {
     name: "Flying Geese",
     blocks: 9,
     seam_allowance: inch * 3 / 8,
-    fabrics: [Fabric { name: "red", usable_width: inch * 24, is_directional }],
+    fabrics: [fabric_of("red", is_directional, usable_width: inch * 24)],
     pieces: [
       Piece {
         label: "goose",
@@ -94,12 +94,8 @@ fn quilt_rows(
   is_directional: Bool = false,
   usable_width: Length = inch * 40,
 ) -> List<Text> {
-  fabrics: List<Fabric> = [Fabric { name: "red", usable_width, is_directional }]
+  fabrics = [fabric_of("red", is_directional, usable_width)]
   rows_of(Design { name: "Whole", blocks: 1, fabrics, pieces: [], quilt: whole })[1..]
-}
-
-fn bound(width: Length, height: Length) -> Quilt {
-  Quilt { width, height, binding: Binding { fabric: "red" } }
 }
 
 test "a binding takes just enough strips, and a one-way print's is cut the same way" {
@@ -117,10 +113,6 @@ test "a binding takes just enough strips, and a one-way print's is cut the same 
 test "a binding of one strip isn't joined" {
   expect quilt_rows(bound(inch * 7, inch * 8))[1..]
     == ["red||1|2 1/2 in|binding|1|40 in|2 1/2 in|no|"]
-}
-
-fn bordered(width: Length, height: Length, border_widths: [Length]) -> Quilt {
-  Quilt { width, height, borders: border_widths.map(each => Border { fabric: "red", width: each }) }
 }
 
 test "a border's four lengths are cut from one joined strip" {
@@ -158,14 +150,6 @@ test "a border may be wider than a plain fabric" {
     .starts_with("red||7|60 1/2 in|border 1|1|40 in|60 1/2 in|no|")
 }
 
-fn seamless(width: Length, height: Length, border_width: Length) -> Quilt {
-  Quilt {
-    width,
-    height,
-    borders: [Border { fabric: "red", width: border_width, is_seamless: true }],
-  }
-}
-
 test "a seamless border's four lengths are cut whole along the bolt" {
   expect quilt_rows(seamless(inch * 84, inch * 84, inch * 4)) == [
     "red|2 5/8 yd||||||||",
@@ -178,8 +162,8 @@ test "the block's pieces fill the width that's left beside a seamless border" {
   plan = Design {
     name: "Squares",
     blocks: 18,
-    fabrics: [Fabric { name: "red", usable_width: inch * 40, is_directional: false }],
-    pieces: [Piece { label: "A", fabric: "red", shape: :square, width: inch * 5, per_block: 1 }],
+    fabrics: [fabric_of("red")],
+    pieces: [piece_of("red", :square, inch * 5)],
     quilt: seamless(inch * 84, inch * 84, inch * 4),
   }
 
@@ -231,10 +215,6 @@ test "a one-way print's seamless top and bottom are cut whole across it, and not
   ]
 }
 
-fn backed(width: Length, height: Length) -> Quilt {
-  Quilt { width, height, backing: Backing { fabric: "red" } }
-}
-
 test "a backing's panels are rotated to save fabric, except in a one-way print" {
   expect quilt_rows(backed(inch * 50, inch * 65)) == [
     "red|3 1/4 yd||||||||",
@@ -272,7 +252,7 @@ test "a piece of the block that's labelled binding isn't joined" {
   plan = Design {
     name: "Namesake",
     blocks: 2,
-    fabrics: [Fabric { name: "red", usable_width: inch * 40, is_directional: true }],
+    fabrics: [fabric_of("red", is_directional: true)],
     pieces: [
       Piece {
         label: "binding",

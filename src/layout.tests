@@ -1,15 +1,12 @@
 import ./measure { inch }
-
-fn fabric_of(is_directional: Bool) -> Fabric {
-  Fabric { name: "red", usable_width: inch * 40, is_directional }
-}
+import ./samples { fabric_of }
 
 fn cut_of(width: Int, height: Int, count: Size) -> Cut {
   Cut { label: "A", shape: :rectangle, width: inch * width, height: inch * height, count }
 }
 
 fn inches_needed(cuts: [Cut], is_directional: Bool) -> Int {
-  strips.total_length(lay_out(cuts, fabric_of(is_directional))) / inch
+  strips.total_length(lay_out(cuts, fabric_of("red", is_directional))) / inch
 }
 
 test "rotating saves fabric, except in a one-way print" {
@@ -23,26 +20,27 @@ test "one piece can be rotated while another isn't" {
 }
 
 test "a piece isn't rotated for nothing" {
-  expect not lay_out([cut_of(4, 8, 10)], fabric_of(false))[0].runs[0].is_rotated
+  expect not lay_out([cut_of(4, 8, 10)], fabric_of("red"))[0].runs[0].is_rotated
 }
 
 test "a rule of thumb's layout is kept unless another is shorter" {
   // Rotating only the first would take the same 2 inches.
-  laid = lay_out([cut_of(2, 10, 2), cut_of(1, 2, 1)], fabric_of(false))
+  laid = lay_out([cut_of(2, 10, 2), cut_of(1, 2, 1)], fabric_of("red"))
   expect laid.size == 1 and laid[0].runs.map(run => run.is_rotated) == [true, true]
 }
 
 test "a border that's wider than the fabric is cut along the bolt" {
   expect inches_needed([cut_of(90, 5, 4)], false) == 90
-  expect not fabric_of(true).has_room_for(inch * 90, inch * 5)
-  expect not fabric_of(false).has_room_for(inch * 41, inch * 41)
+  expect not fabric_of("red", is_directional: true).has_room_for(inch * 90, inch * 5)
+  expect not fabric_of("red").has_room_for(inch * 41, inch * 41)
 }
 
 test "a cut that has to lie one way does, though the other is shorter" {
   upright = Cut { ..cut_of(2, 20, 4), lie: :as_drawn }
   turned = Cut { ..cut_of(20, 2, 4), lie: :rotated }
   expect inches_needed([each(upright, turned)], false) == 20
-  expect fabric_of(true).can_yield(upright) and not fabric_of(true).can_yield(turned)
+  one_way = fabric_of("red", is_directional: true)
+  expect one_way.can_yield(upright) and not one_way.can_yield(turned)
 }
 
 type Small = Int where 1 <= it <= 40

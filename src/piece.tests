@@ -1,8 +1,5 @@
 import json
-
-fn piece_of(shape: Shape, width: Length, height: Length? = none) -> Piece {
-  Piece { label: "A", fabric: "red", shape, width, height, per_block: 3 }
-}
+import ./samples { piece_of }
 
 fn cut_text(piece: Piece, seam: SeamAllowance) -> Text {
   size = piece.cut_size(seam)
@@ -11,20 +8,21 @@ fn cut_text(piece: Piece, seam: SeamAllowance) -> Text {
 
 test "a quarter-inch seam gives the sizes in any quilting book" {
   seam = inch / 4
-  expect cut_text(piece_of(:square, inch * 3), seam) == "3 1/2 x 3 1/2"
-  expect cut_text(piece_of(:rectangle, inch * 2, inch * 6), seam) == "2 1/2 x 6 1/2"
-  expect cut_text(piece_of(:half_square_triangle, inch * 3), seam) == "3 7/8 x 3 7/8"
-  expect cut_text(piece_of(:quarter_square_triangle, inch * 3), seam) == "4 1/4 x 4 1/4"
+  expect cut_text(piece_of("red", :square, inch * 3), seam) == "3 1/2 x 3 1/2"
+  expect cut_text(piece_of("red", :rectangle, inch * 2, inch * 6), seam) == "2 1/2 x 6 1/2"
+  expect cut_text(piece_of("red", :half_square_triangle, inch * 3), seam) == "3 7/8 x 3 7/8"
+  expect cut_text(piece_of("red", :quarter_square_triangle, inch * 3), seam) == "4 1/4 x 4 1/4"
 }
 
 test "other seams" {
-  expect cut_text(piece_of(:half_square_triangle, inch * 3), inch / 2) == "4 3/4 x 4 3/4"
-  expect cut_text(piece_of(:quarter_square_triangle, inch * 3), 0) == "3 x 3"
+  expect cut_text(piece_of("red", :half_square_triangle, inch * 3), inch / 2) == "4 3/4 x 4 3/4"
+  expect cut_text(piece_of("red", :quarter_square_triangle, inch * 3), 0) == "3 x 3"
 }
 
 test "triangles share a square, except in a one-way print" {
   needed = Shape.all.map(shape => {
-    piece = piece_of(shape, inch, if shape is :rectangle { inch } else { none })
+    piece =
+      piece_of("red", shape, inch, if shape is :rectangle { inch } else { none }, per_block: 3)
     (piece.cuts_needed(3, false), piece.cuts_needed(3, true))
   })
 

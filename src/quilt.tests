@@ -1,39 +1,29 @@
+import ./samples { bordered, bound, fabric_of, seamless }
+
 fn problem_of(
   whole: Quilt,
   usable_width: Length = inch * 40,
   is_directional: Bool = false,
 ) -> Problem? {
-  whole.problem([Fabric { name: "red", usable_width, is_directional }], seam: inch / 4)
+  whole.problem([fabric_of("red", is_directional, usable_width)], seam: inch / 4)
 }
 
 test "a binding's fabric has to be listed, and wider than its strips" {
-  bound = Quilt { width: inch, height: inch, binding: Binding { fabric: "red" } }
-  expect bound.problem([], seam: 0) == :unknown_fabric(:binding)
-  expect problem_of(bound, inch * 5 / 2) == :no_room_to_join(:binding)
-  expect problem_of(bound, inch * 5 / 2 + 1) is none
-}
-
-fn bordered(width: Length, height: Length, border_width: Length) -> Quilt {
-  Quilt { width, height, borders: [Border { fabric: "red", width: border_width }] }
+  small = bound(inch, inch)
+  expect small.problem([], seam: 0) == :unknown_fabric(:binding)
+  expect problem_of(small, inch * 5 / 2) == :no_room_to_join(:binding)
+  expect problem_of(small, inch * 5 / 2 + 1) is none
 }
 
 test "a border's fabric has to be wider than two seam allowances" {
-  expect problem_of(bordered(inch, inch, inch), inch / 2) == :no_room_to_join(:border(0))
-  expect problem_of(bordered(inch, inch, inch), inch / 2 + 1) is none
+  expect problem_of(bordered(inch, inch, [inch]), inch / 2) == :no_room_to_join(:border(0))
+  expect problem_of(bordered(inch, inch, [inch]), inch / 2 + 1) is none
 }
 
 test "a border's side has to fit across a one-way print, with its seam allowances" {
-  (widest, wider) = (bordered(inch, inch, inch * 40 - 4), bordered(inch, inch, inch * 40 - 3))
+  (widest, wider) = (bordered(inch, inch, [inch * 40 - 4]), bordered(inch, inch, [inch * 40 - 3]))
   expect problem_of(widest, is_directional: true) is none and problem_of(wider) is none
   expect problem_of(wider, is_directional: true) == :no_room_for_one_way_sides(0)
-}
-
-fn seamless(width: Length, height: Length, border_width: Length) -> Quilt {
-  Quilt {
-    width,
-    height,
-    borders: [Border { fabric: "red", width: border_width, is_seamless: true }],
-  }
 }
 
 test "a seamless border has to fit across its fabric, with its seam allowances" {
@@ -50,7 +40,7 @@ test "a seamless top and bottom have to fit across a one-way print" {
 }
 
 test "a quilt is at most 1,000 inches either way, borders included" {
-  expect problem_of(bordered(inch * 992, inch * 992, inch * 4)) is none
-  expect problem_of(bordered(inch * 992 + 1, inch * 10, inch * 4)) == :width_over_limit
-  expect problem_of(bordered(inch * 10, inch * 992 + 1, inch * 4)) == :height_over_limit
+  expect problem_of(bordered(inch * 992, inch * 992, [inch * 4])) is none
+  expect problem_of(bordered(inch * 992 + 1, inch * 10, [inch * 4])) == :width_over_limit
+  expect problem_of(bordered(inch * 10, inch * 992 + 1, [inch * 4])) == :height_over_limit
 }

@@ -1,16 +1,9 @@
 import ./measure { inch }
 import ./piece { Count, Length, Shape }
 import ./quilt { Backing, Binding, Border, Overhang, Quilt }
+import ./samples { fabric_of, piece_of, seamless }
 
 const eighth_yard: Increment = Yards { length: yard / 8 }
-
-fn fabric_of(name: Name, is_directional: Bool) -> Fabric {
-  Fabric { name, usable_width: inch * 40, is_directional }
-}
-
-fn piece_of(fabric: Name, shape: Shape, width: Length, per_block: Count) -> Piece {
-  Piece { label: "A", fabric, shape, width, per_block }
-}
 
 fn yards_for(plan: Design, increment: Increment = eighth_yard) -> List<Text> {
   for_design(plan, increment).fabrics.map(quoted => "{quoted.yards}")
@@ -20,11 +13,11 @@ test "a Friendship Star, worked out by hand" {
   plan = Design {
     name: "Friendship Star",
     blocks: 30,
-    fabrics: [fabric_of("gold", false), fabric_of("stripe", true), fabric_of("unused", false)],
+    fabrics: [fabric_of("gold"), fabric_of("stripe", is_directional: true), fabric_of("unused")],
     pieces: [
-      piece_of("gold", :square, inch * 4, 1),
-      piece_of("stripe", :half_square_triangle, inch * 4, 4),
-      piece_of("gold", :half_square_triangle, inch * 4, 4),
+      piece_of("gold", :square, inch * 4),
+      piece_of("stripe", :half_square_triangle, inch * 4, per_block: 4),
+      piece_of("gold", :half_square_triangle, inch * 4, per_block: 4),
     ],
   }
 
@@ -43,8 +36,8 @@ test "pieces that are alike each get their own cut, of their own shape" {
     name: "Twins",
     blocks: 3,
     seam_allowance: 0,
-    fabrics: [fabric_of("stripe", true)],
-    pieces: shapes.map(shape => piece_of("stripe", shape, inch * 4, 1)),
+    fabrics: [fabric_of("stripe", is_directional: true)],
+    pieces: shapes.map(shape => piece_of("stripe", shape, inch * 4)),
   }
 
   expect for_design(plan, eighth_yard).fabrics[0].cuts
@@ -52,8 +45,8 @@ test "pieces that are alike each get their own cut, of their own shape" {
 }
 
 fn one_square(width: Length) -> Design {
-  pieces = [piece_of("red", :square, width, 1)]
-  Design { name: "One", blocks: 1, fabrics: [fabric_of("red", false)], pieces }
+  pieces = [piece_of("red", :square, width)]
+  Design { name: "One", blocks: 1, fabrics: [fabric_of("red")], pieces }
 }
 
 test "an exact fit isn't rounded up, and an eighth of an inch more is" {
@@ -128,16 +121,11 @@ test "any quilt that can be saved is quoted enough to cover its borders, its edg
 
 // Each is a finished width and height in inches, and how many a block has.
 fn rectangles(blocks: Count, sizes: [(Int, Int, Count)]) -> Design {
-  pieces = sizes.map(((width, height, per_block)) => Piece {
-    label: "A",
-    fabric: "red",
-    shape: :rectangle,
-    width: inch * width,
-    height: inch * height,
-    per_block,
-  })
+  pieces = sizes.map(
+    ((width, height, count)) => piece_of("red", :rectangle, inch * width, inch * height, count)
+  )
 
-  Design { name: "Rectangles", blocks, fabrics: [fabric_of("red", false)], pieces }
+  Design { name: "Rectangles", blocks, fabrics: [fabric_of("red")], pieces }
 }
 
 // The design with its rectangles entered each way round, in every combination.
@@ -173,7 +161,7 @@ test "small rectangles are rotated to fit beside large ones, except in a one-way
   expect_each_way(plan, "184 1/2", "5 1/8")
   expect runs_of(plan).all(run => run.is_rotated == (run.cut == 1))
 
-  one_way = Design { ..plan, fabrics: [fabric_of("red", true)] }
+  one_way = Design { ..plan, fabrics: [fabric_of("red", is_directional: true)] }
   expect "{for_design(one_way, eighth_yard).fabrics[0].strips_length}" == "216"
   expect yards_for(one_way) == ["6"] and runs_of(one_way).all(run => not run.is_rotated)
 }
@@ -183,10 +171,9 @@ test "three rectangles are quoted the same whichever way round they're entered" 
 }
 
 test "rectangles are rotated to fit beside a seamless border, which stays along the bolt" {
-  border = Border { fabric: "red", width: inch * 4, is_seamless: true }
   plan = Design {
     ..rectangles(9, [(6, 18, 1), (2, 12, 2)]),
-    quilt: Quilt { width: inch * 84, height: inch * 84, borders: [border] },
+    quilt: seamless(inch * 84, inch * 84, inch * 4),
   }
 
   expect_each_way(plan, "126", "3 1/2")
@@ -232,11 +219,13 @@ test "with up to eight pieces in a plain fabric, the way round that they're ente
 
   // In the narrower fabrics, some rectangles only fit one way.
   plan.fabrics[0].usable_width = inch * (20 + extra_width)
-  if other_shape is not :rectangle { plan.pieces[0] = piece_of("red", other_shape, inch * 4, 3) }
+  if other_shape is not :rectangle {
+    plan.pieces[0] = piece_of("red", other_shape, inch * 4, per_block: 3)
+  }
 
   // Neither another fabric's pieces nor the rest of the quilt count toward the eight.
-  plan.fabrics.push(fabric_of("blue", false))
-  plan.pieces.append(List.filled(9, piece_of("blue", :square, inch, 1)))
+  plan.fabrics.push(fabric_of("blue"))
+  plan.pieces.append(List.filled(9, piece_of("blue", :square, inch)))
   plan.quilt = Quilt {
     width: inch * 60,
     height: inch * 72,
@@ -261,7 +250,7 @@ test "with up to eight pieces in a plain fabric, the way round that they're ente
 }
 
 test "eight pieces are tried every way round, and with a ninth the way they're entered can matter" {
-  squares = List.filled(7, piece_of("red", :square, inch, 1))
+  squares = List.filled(7, piece_of("red", :square, inch))
   (wide, tall) =
     (rectangles(9, [(24, 20, 1), (16, 3, 2)]), rectangles(9, [(24, 20, 1), (3, 16, 2)]))
   expect_each_way(Design { ..wide, pieces: wide.pieces + squares[..6] }, "186", "5 1/4")
