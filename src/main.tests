@@ -344,34 +344,34 @@ test "through any outages, the health check says within five seconds whether qui
   })
 }
 
-// A Sawtooth Star, with a twelve-inch block. Its name is to be replaced.
-const star: Str = """
-  \{"name":"NAME","blocks":42,"seam_allowance":"1/4","fabrics":[
-  \{"name":"cream","usable_width":"40","is_directional":false},
-  \{"name":"red/white stripe","usable_width":"42 1/2","is_directional":true}],"pieces":[
-  \{"label":"center","fabric":"red/white stripe","shape":"square","width":"6","per_block":1},
-  \{"label":"point","fabric":"red/white stripe","shape":"half_square_triangle","width":"3","per_block":8},
-  \{"label":"goose","fabric":"cream","shape":"quarter_square_triangle","width":"6","per_block":4},
-  \{"label":"corner","fabric":"cream","shape":"square","width":"3","per_block":4},
-  \{"label":"sashing","fabric":"cream","shape":"rectangle","width":"2","height":"12","per_block":2}]}
+// A Sawtooth Star, with a twelve-inch block. This is just how the service writes it.
+fn star(name: Str = "Star") -> Text {
   """
-
-fn star_named(name: Str) -> Text { star.replace("\n", "").replace("NAME", name) }
+    \{"name":{json.quote(name)},"blocks":42,"seam_allowance":"1/4","fabrics":[
+    \{"name":"cream","usable_width":"40","is_directional":false},
+    \{"name":"red/white stripe","usable_width":"42 1/2","is_directional":true}],"pieces":[
+    \{"label":"center","fabric":"red/white stripe","shape":"square","width":"6","per_block":1},
+    \{"label":"point","fabric":"red/white stripe","shape":"half_square_triangle","width":"3","per_block":8},
+    \{"label":"goose","fabric":"cream","shape":"quarter_square_triangle","width":"6","per_block":4},
+    \{"label":"corner","fabric":"cream","shape":"square","width":"3","per_block":4},
+    \{"label":"sashing","fabric":"cream","shape":"rectangle","width":"2","height":"12","per_block":2}]}
+    """.replace("\n", "")
+}
 
 // Returns the new design's path.
-fn save_star(quilter: TestClient, name: Str = "Star") -> Text {
-  added = quilter.post("/designs", star_named(name))
+fn save(quilter: TestClient, design_json: Str) -> Text {
+  added = quilter.post("/designs", design_json)
   expect added.status() == 201
   "/designs/{added.int_at("id")}"
 }
 
 test "a design that's saved on the laptop is the same on the phone, after a restart" {
   with_server(() => {
-    path = save_star(join("ann"))
+    path = save(join("ann"), star())
     kill()
     start([])
     phone = log_in_on_phone("ann")
-    expect phone.get(path).json_at("design") == star_named("Star")
+    expect phone.get(path).json_at("design") == star()
     expect phone.get("/designs").text_at("items.0.name") == "Star"
   })
 }
@@ -388,7 +388,7 @@ test "a design that can't be cut is refused, with the field at fault" {
       (`,"is_directional":true`, "", "fabrics[1].is_directional"),
       (`"blocks":42`, `"blocks":0`, "blocks"),
     ] {
-      refused = ann.post("/designs", star_named("Star").replace(good, bad))
+      refused = ann.post("/designs", star().replace(good, bad))
       expect refused.status() == 400 and refused.text_at("field") == field
     }
 
@@ -399,31 +399,31 @@ test "a design that can't be cut is refused, with the field at fault" {
 test "a retry doesn't save a design twice, even if a reply is lost" {
   with_server(() => {
     ann = join("ann").with_header("idempotency-key", "k")
-    _ = simulate(only: [:lost_reply], () => ann.post("/designs", star_named("Star")))
-    path = save_star(ann)
+    _ = simulate(only: [:lost_reply], () => ann.post("/designs", star()))
+    path = save(ann, star())
     expect ann.get("/designs").int_at("items.size") == 1
-    expect ann.get(path).json_at("design") == star_named("Star")
+    expect ann.get(path).json_at("design") == star()
   })
 }
 
 test "a save's key lasts a day" {
   with_server(() => {
     ann = join("ann").with_header("idempotency-key", "k")
-    path = save_star(ann)
+    path = save(ann, star())
     move_clock(day - 1m)
-    expect save_star(ann) == path
+    expect save(ann, star()) == path
     move_clock(2m)
-    expect save_star(ann) != path
+    expect save(ann, star()) != path
   })
 }
 
 test "a phone that's been signed out can't repeat a save, or set a password" {
   with_server(() => {
     (laptop, phone) = (join("ann"), log_in_on_phone("ann").with_header("idempotency-key", "k"))
-    _ = save_star(phone)
+    _ = save(phone, star())
     expect laptop.delete("/sessions/{laptop.get("/sessions").text_at("sessions.1.id")}").status()
       == 204
-    expect phone.post("/designs", star_named("Star")).status() == 401
+    expect phone.post("/designs", star()).status() == 401
     change = `{"old_password":"ann sews at night","new_password":"a thief's choice"}`
     expect phone.post("/password", change).status() == 401
     expect is_signed_in(laptop)
@@ -474,9 +474,9 @@ fn revision(version: Int, design_json: Str) -> Text {
 test "a revision replaces the whole design, and one that's stale or can't be cut changes nothing" {
   with_server(() => {
     ann = join("ann")
-    path = save_star(ann)
+    path = save(ann, star())
     expect ann.put(path, revision(1, plain)).int_at("version") == 2
-    expect ann.put(path, revision(1, star_named("Stale"))).text_at("error") == "stale_version"
+    expect ann.put(path, revision(1, star("Stale"))).text_at("error") == "stale_version"
     too_wide = ann.put(path, revision(2, plain.replace(`"10"`, `"44"`)))
     expect too_wide.status() == 400 and too_wide.text_at("field") == "design.pieces[0].width"
     expect ann.get(path).body == revision(2, plain)
@@ -486,8 +486,8 @@ test "a revision replaces the whole design, and one that's stale or can't be cut
 test "when the phone and the laptop save at once, one wins whole and the other is told" {
   with_server(() => {
     devices = [join("ann"), log_in_on_phone("ann")]
-    path = save_star(devices[0])
-    edits = [copy plain, star_named("Renamed")]
+    path = save(devices[0], star())
+    edits = [copy plain, star("Renamed")]
     statuses = simulate(only: [], () => {
       tasks.map_index(2, i => devices[i].put(path, revision(1, edits[i])).status())
     })
@@ -501,42 +501,42 @@ test "whatever fails, a design is never half saved, and an acknowledged save is 
   set_time_limit(120s)
   with_server(() => {
     ann = join("ann")
-    path = save_star(ann)
+    path = save(ann, star())
     reply = simulate(() => ann.put(path, revision(1, plain)))
     now = ann.get(path).body
     expect now == revision(2, plain)
-      or (now == revision(1, star_named("Star")) and reply.end is not :status(200))
+      or (now == revision(1, star()) and reply.end is not :status(200))
   })
 }
 
 test "deleting a design deletes its fabrics and pieces, and no other's" {
   with_server(() => {
     ann = join("ann")
-    (path, kept) = (save_star(ann), save_star(ann, "Kept"))
+    (path, kept) = (save(ann, star()), save(ann, star("Kept")))
     expect ann.delete(path).status() == 204
     expect ann.get(path).status() == 404 and ann.delete(path).status() == 404
     expect ann.put(path, revision(1, plain)).status() == 404
     expect test_db.rows("select 1 from fabric").size == 2
     expect test_db.rows("select 1 from piece").size == 5
-    expect ann.get(kept).json_at("design") == star_named("Kept")
+    expect ann.get(kept).json_at("design") == star("Kept")
   })
 }
 
 test "another quilter's design is as if it didn't exist" {
   with_server(() => {
     (ann, bo) = (join("ann"), join("bo"))
-    path = save_star(ann)
+    path = save(ann, star())
     expect bo.get(path).status() == 404 and anonymous().get(path).status() == 401
     expect bo.put(path, revision(1, plain)).status() == 404 and bo.delete(path).status() == 404
     expect bo.get("/designs").int_at("items.size") == 0
-    expect ann.get(path).body == revision(1, star_named("Star"))
+    expect ann.get(path).body == revision(1, star())
   })
 }
 
 test "two quilters' designs that have the same id are kept apart" {
   with_server(() => {
     (ann, bo) = (join("ann"), join("bo"))
-    path = save_star(ann)
+    path = save(ann, star())
     paths = [copy path, "{path}/yardage", "{path}/chart.csv", "/designs"]
     hers = paths.map(each => ann.get(each).body)
 
@@ -557,7 +557,7 @@ test "another quilter can't tell that a design was saved" {
     _ = worlds.secretly(
       owner: ann,
       outsiders: [bo, anonymous()],
-      () => ann.with_header("idempotency-key", "k").post("/designs", star_named("Star")),
+      () => ann.with_header("idempotency-key", "k").post("/designs", star()),
     )
 
     // He asks for her id while he has no design of his own there.
@@ -569,8 +569,8 @@ test "another quilter can't tell that a design was saved" {
     expect bo.delete("/designs/1").status() == 404
 
     // His design has the same name and the same key as hers.
-    added = bo.with_header("idempotency-key", "k").post("/designs", star_named("Star"))
-    expect bo.put("/designs/{added.int_at("id")}", revision(1, plain)).status() == 200
+    his = save(bo.with_header("idempotency-key", "k"), star())
+    expect bo.put(his, revision(1, plain)).status() == 200
     worlds.also_get(["/designs?limit=1"])
   })
 }
@@ -578,18 +578,18 @@ test "another quilter can't tell that a design was saved" {
 test "each quilter's designs are numbered from 1, and a deleted one's id never comes back" {
   with_server(() => {
     (ann, bo) = (join("ann"), join("bo"))
-    expect [save_star(ann), save_star(bo, "Bo's"), save_star(ann)]
+    expect [save(ann, star()), save(bo, star("Bo's")), save(ann, star())]
       == ["/designs/1", "/designs/1", "/designs/2"]
     expect ann.delete("/designs/2").status() == 204 and ann.delete("/designs/1").status() == 204
-    expect save_star(ann) == "/designs/3"
-    expect bo.get("/designs/1").body == revision(1, star_named("Bo's"))
+    expect save(ann, star()) == "/designs/3"
+    expect bo.get("/designs/1").body == revision(1, star("Bo's"))
   })
 }
 
 test "designs that two devices add at once get different ids" {
   with_server(() => {
     devices = [join("ann"), log_in_on_phone("ann")]
-    paths = simulate(only: [], () => tasks.map_index(2, i => save_star(devices[i], "Star {i}")))
+    paths = simulate(only: [], () => tasks.map_index(2, i => save(devices[i], star("Star {i}"))))
     expect paths.sorted() == ["/designs/1", "/designs/2"]
     for i, path in paths {
       expect devices[0].get(path).text_at("design.name") == "Star {i}"
@@ -612,14 +612,14 @@ test "ids from the shared sequence stay as they were, and aren't given out again
       expect db.transaction(tx => saved.add(edit tx, ann, kept)).id == 1_000_001
     }
 
-    expect save_star(join("bo")) == "/designs/1"
+    expect save(join("bo"), star()) == "/designs/1"
   })
 }
 
 test "the yardage is rounded up to the shop's increment" {
   with_server(() => {
     ann = join("ann")
-    path = "/designs/{ann.post("/designs", plain).int_at("id")}/yardage"
+    path = "{save(ann, plain)}/yardage"
 
     // Nine squares of 11 inches go four to a strip.
     expect ann.get(path).text_at("fabrics.0.strips_length") == "33"
@@ -643,8 +643,7 @@ test "a quote's JSON has each of its cuts and strips" {
       \{"length":"4 1/8","copies":4,"runs":[\{"cut":0,"across":"22","along":"4 1/8","is_rotated":true,"count":2}]},
       \{"length":"4 1/8","copies":1,"runs":[\{"cut":0,"across":"22","along":"4 1/8","is_rotated":true,"count":1}]}]}]}
       """
-    expect ann.get("/designs/{ann.post("/designs", rails).int_at("id")}/yardage").body
-      == expected.replace("\n", "")
+    expect quote_of(ann, rails).body == expected.replace("\n", "")
   })
 }
 
@@ -653,7 +652,7 @@ test "a fabric's name is kept as it was sent, or refused if the database can't h
     ann = join("ann")
     for name in [" blue ", "1/2", "null", "a+b&c=%", "'); drop table piece; --", "a\r\nb"] {
       sent = plain.replace(`"blue"`, json.quote(name))
-      path = "/designs/{ann.post("/designs", sent).int_at("id")}"
+      path = save(ann, sent)
       expect ann.get(path).text_at("design.fabrics.0.name") == name
       expect ann.get("{path}/chart.csv?fabric={name.percent_encode()}").status() == 200
     }
@@ -665,7 +664,7 @@ test "a fabric's name is kept as it was sent, or refused if the database can't h
 test "a cutting chart downloads for one fabric, or for them all" {
   with_server(() => {
     ann = join("ann")
-    path = "{save_star(ann)}/chart.csv"
+    path = "{save(ann, star())}/chart.csv"
     whole = ann.get(path)
     expect whole.header("content-type") == "text/csv; charset=utf-8"
     expect whole.contains("goose") and whole.contains("center")
@@ -679,21 +678,26 @@ test "a cutting chart downloads for one fabric, or for them all" {
   })
 }
 
-fn with_quilt(design_json: Str, quilt_json: Str) -> Text {
-  "{design_json[..design_json.size - 1]},\"quilt\":{quilt_json}}"
+// Sets the value at a path such as "quilt.borders.0.width".
+fn with_field(object_json: Str, path: Str, value_json: Str) -> Text {
+  var tree = tree_of(object_json)
+  expect tree.put_at(path.split('.').list(), tree_of(value_json))
+  tree.json()
 }
+
+fn tree_of(text: Str) -> json.Tree { json.try_decode<json.Tree>(text) else panic("it isn't JSON") }
 
 test "a quilt is saved, revised and removed with its design" {
   with_server(() => {
     ann = join("ann")
-    first = with_quilt(plain, `{"width":"30","height":"30 1/8"}`)
-    path = "/designs/{ann.post("/designs", first).int_at("id")}"
+    first = with_field(plain, "quilt", `{"width":"30","height":"30 1/8"}`)
+    path = save(ann, first)
     kill()
     start([])
     expect ann.get(path).json_at("design.quilt.height") == `"30 1/8"`
 
-    expect ann.put(path, revision(1, with_quilt(plain, `{"width":10,"height":90.5}`))).status()
-      == 200
+    second = with_field(plain, "quilt", `{"width":10,"height":90.5}`)
+    expect ann.put(path, revision(1, second)).status() == 200
     expect ann.get("{path}/yardage").json_at("quilt") == `{"width":"10","height":"90 1/2"}`
 
     expect ann.put(path, revision(2, plain)).status() == 200
@@ -714,8 +718,8 @@ test "a design that was saved before there were quilts has none, and can be give
       ann = test_db.owner("a")
       expect json.encode(db.transaction(tx => saved.find(edit tx, ann, 1))) == revision(1, plain)
 
-      edited =
-        json.decode<saved.Versioned>(revision(1, with_quilt(plain, `{"width":30,"height":30}`)))
+      quilted = with_field(plain, "quilt", `{"width":30,"height":30}`)
+      edited = json.decode<saved.Versioned>(revision(1, quilted))
       expect db.transaction(tx => saved.revise(edit tx, ann, 1, edited)).version == 2
       expect db.transaction(tx => saved.find(edit tx, ann, 1)).design == edited.design
     }
@@ -729,24 +733,40 @@ fn red_quilt(quilt_json: Str, usable_width: Str = "40", is_directional: Bool = f
     .put("usable_width", usable_width)
     .put("is_directional", is_directional)
     .finish()
-  with_quilt("\{\"name\":\"Red\",\"blocks\":1,\"fabrics\":[{red}],\"pieces\":[]}", quilt_json)
+  json.object()
+    .put("name", "Red")
+    .put("blocks", 1)
+    .raw_list("fabrics", [red])
+    .raw_list("pieces", [])
+    .raw("quilt", quilt_json)
+    .finish()
 }
 
-// Its borders are all of one width.
-fn red_borders(count: Size, width: Str, size: Str = `"width":9,"height":9`) -> Text {
-  border = json.object().put("fabric", "red").put("width", width).finish()
-  "\{{size},\"borders\":[{List.filled(count, border).join(",")}]}"
+// A quilt whose borders are all alike. `is_seamless` is only sent if it's given.
+fn red_borders(
+  count: Size,
+  width: Str,
+  size: (Str, Str) = ("9", "9"),
+  is_seamless: Bool? = none,
+) -> Text {
+  var border = json.object().put("fabric", "red").put("width", width)
+  if is_seamless is some(given) { border = border.put("is_seamless", given) }
+  json.object()
+    .put("width", size.0)
+    .put("height", size.1)
+    .raw_list("borders", List.filled(count, border.finish()))
+    .finish()
 }
 
-// `is_seamless` is the JSON to send for that field of each border.
-fn with_seamless(quilt_json: Str, is_seamless: Str = "true") -> Text {
-  quilt_json.replace(`{"fabric":"red",`, `{"fabric":"red","is_seamless":` + is_seamless + ",")
+// It's 84 inches square, inside a border of 4.
+fn bed_quilt(is_seamless: Bool? = none) -> Text {
+  red_quilt(red_borders(1, "4", ("84", "84"), is_seamless))
 }
 
 test "a quilt that can't be made is refused, new or revised, with the field at fault" {
   with_server(() => {
     ann = join("ann")
-    path = save_star(ann)
+    path = save(ann, star())
     for (sent, field) in [
       (red_quilt(`{"width":9,"height":9,"binding":{"fabric":"navy"}}`), "binding.fabric"),
       (
@@ -760,27 +780,30 @@ test "a quilt that can't be made is refused, new or revised, with the field at f
       (red_quilt(red_borders(1, "39 5/8"), is_directional: true), "borders[0].width"),
       (red_quilt(red_borders(1, "4"), "1/2"), "borders[0].fabric"),
       (
-        red_quilt(red_borders(2, "4").replace(`,{"fabric":"red"`, `,{"fabric":"navy"`)),
+        red_quilt(with_field(red_borders(2, "4"), "borders.1.fabric", `"navy"`)),
         "borders[1].fabric",
       ),
+      (red_quilt(red_borders(1, "39 5/8", ("10", "10"), is_seamless: true)), "borders[0].width"),
       (
-        red_quilt(with_seamless(red_borders(1, "39 5/8", `"width":10,"height":10`))),
+        red_quilt(red_borders(1, "39 5/8", is_seamless: true), is_directional: true),
         "borders[0].width",
       ),
+      (red_quilt(red_borders(1, "4", is_seamless: true), "1/2"), "borders[0].width"),
       (
-        red_quilt(with_seamless(red_borders(1, "39 5/8")), is_directional: true),
-        "borders[0].width",
-      ),
-      (red_quilt(with_seamless(red_borders(1, "4")), "1/2"), "borders[0].width"),
-      (
-        red_quilt(with_seamless(red_borders(2, "8")), is_directional: true),
+        red_quilt(red_borders(2, "8", is_seamless: true), is_directional: true),
         "borders[1].is_seamless",
       ),
-      (red_quilt(with_seamless(red_borders(1, "4")).replace("red", "navy")), "borders[0].fabric"),
-      (red_quilt(with_seamless(red_borders(1, "4"), `"yes"`)), "borders[0].is_seamless"),
+      (
+        red_quilt(with_field(red_borders(1, "4", is_seamless: true), "borders.0.fabric", `"navy"`)),
+        "borders[0].fabric",
+      ),
+      (
+        red_quilt(with_field(red_borders(1, "4"), "borders.0.is_seamless", `"yes"`)),
+        "borders[0].is_seamless",
+      ),
       (red_quilt(red_borders(11, "1")), "borders"),
-      (red_quilt(red_borders(1, "4", `"width":"992 1/8","height":10`)), "width"),
-      (red_quilt(red_borders(10, "4", `"width":10,"height":"920 1/8"`)), "height"),
+      (red_quilt(red_borders(1, "4", ("992 1/8", "10"))), "width"),
+      (red_quilt(red_borders(10, "4", ("10", "920 1/8"))), "height"),
       (red_quilt(`{"width":9,"height":9,"backing":{"fabric":"navy"}}`), "backing.fabric"),
       (red_quilt(`{"width":9,"height":9,"backing":{"fabric":"red"}}`, "1/2"), "backing.fabric"),
       (
@@ -796,7 +819,7 @@ test "a quilt that can't be made is refused, new or revised, with the field at f
     }
 
     expect ann.get("/designs").int_at("items.size") == 1
-    expect ann.get(path).body == revision(1, star_named("Star"))
+    expect ann.get(path).body == revision(1, star())
   })
 }
 
@@ -805,8 +828,7 @@ test "a quilt keeps its fabric's name as it was sent, unless the database can't 
     ann = join("ann")
     backed = red_quilt(`{"width":9,"height":9,"backing":{"fabric":"red"}}`)
     for name in [" red ", "1/2", "null", `"\u0041`, "a\r\nb", "🧵"] {
-      path =
-        "/designs/{ann.post("/designs", backed.replace(`"red"`, json.quote(name))).int_at("id")}"
+      path = save(ann, backed.replace(`"red"`, json.quote(name)))
       expect ann.get(path).text_at("design.quilt.backing.fabric") == name
       expect ann.get("{path}/yardage").text_at("fabrics.0.yards") == "1/2"
     }
@@ -825,15 +847,13 @@ test "a rotated backing is given as any rotated cut is" {
       "cuts":[\{"label":"backing","shape":"rectangle","width":"58 1/2","height":"40","count":2}],"strips":[
       \{"length":"58 1/2","copies":2,"runs":[\{"cut":0,"across":"40","along":"58 1/2","is_rotated":true,"count":1}]}]}]}
       """
-    expect ann.get("/designs/{ann.post("/designs", sent).int_at("id")}/yardage").body
-      == expected.replace("\n", "")
+    expect quote_of(ann, sent).body == expected.replace("\n", "")
   })
 }
 
 test "a seamless border's cuts are given as they lie in the quilt" {
   with_server(() => {
     ann = join("ann")
-    whole = red_borders(1, "4", `"width":84,"height":84`)
     expected = """
       \{"increment":"1/8","quilt":\{"width":"92","height":"92"},"fabrics":[
       \{"fabric":"red","is_directional":false,"yards":"2 5/8","strips_length":"92 1/2","cuts":[
@@ -843,17 +863,17 @@ test "a seamless border's cuts are given as they lie in the quilt" {
       \{"cut":1,"across":"4 1/2","along":"92 1/2","is_rotated":true,"count":2},
       \{"cut":0,"across":"4 1/2","along":"84 1/2","is_rotated":false,"count":2}]}]}]}
       """
-    expect quote_of(ann, red_quilt(with_seamless(whole))).body == expected.replace("\n", "")
+    expect quote_of(ann, bed_quilt(is_seamless: true)).body == expected.replace("\n", "")
 
-    joined = quote_of(ann, red_quilt(whole))
+    joined = quote_of(ann, bed_quilt())
     expect joined.int_at("fabrics.0.cuts.0.count") == 9
       and joined.text_at("fabrics.0.yards") == "1 1/8"
-    expect quote_of(ann, red_quilt(with_seamless(whole, "false"))).body == joined.body
+    expect quote_of(ann, bed_quilt(is_seamless: false)).body == joined.body
   })
 }
 
 fn quote_of(quilter: TestClient, design_json: Str) -> Reply {
-  quilter.get("/designs/{quilter.post("/designs", design_json).int_at("id")}/yardage")
+  quilter.get("{save(quilter, design_json)}/yardage")
 }
 
 test "each border chooses whether it's seamless, and that's saved and revised with the design" {
@@ -863,7 +883,7 @@ test "each border chooses whether it's seamless, and that's saved and revised wi
       \{"width":60,"height":72,"binding":\{"fabric":"red"},
       "borders":[\{"fabric":"red","width":2},\{"fabric":"red","width":5,"is_seamless":true}]}
       """)
-    path = "/designs/{ann.post("/designs", sent).int_at("id")}"
+    path = save(ann, sent)
     kill()
     start([])
     expect ann.get(path).json_at("design.quilt.borders.0.is_seamless") == "false"
@@ -876,7 +896,7 @@ test "each border chooses whether it's seamless, and that's saved and revised wi
       quoted.int_at("fabrics.0.cuts.size"),
       at => quoted.text_at("fabrics.0.cuts.{at}.label"),
     ) == ["border 1", "border 2 sides", "border 2 top and bottom", "binding"]
-    expect csv.rows(ann.get("{path}/chart.csv").body, ',').map(row => row.join("|"))[1..] == [
+    expect chart_of(ann, path)[1..] == [
       "red|3 1/4 yd||||||||",
       "red||1|76 1/2 in|border 2 sides|2|5 1/2 in|76 1/2 in|no|",
       "red||||border 2 top and bottom|2|5 1/2 in|74 1/2 in|yes|",
@@ -884,7 +904,8 @@ test "each border chooses whether it's seamless, and that's saved and revised wi
       "red||9|2 1/2 in|binding|1|40 in|2 1/2 in|no|join end to end with diagonal seams",
     ]
 
-    expect ann.put(path, revision(1, sent.replace("true", "false"))).status() == 200
+    joined = with_field(sent, "quilt.borders.1.is_seamless", "false")
+    expect ann.put(path, revision(1, joined)).status() == 200
     revised = ann.get("{path}/yardage")
     expect revised.text_at("fabrics.0.strips_length") == "84"
       and revised.text_at("fabrics.0.yards") == "2 3/8"
@@ -902,11 +923,10 @@ test "a border that was saved before any could be seamless isn't, and can be rev
   test_db.run(main, database.Migrations.steps[..8], inserts: [old_rows], () => {
     with Db = test_db.of_scene() {
       ann = test_db.owner("a")
-      whole = red_borders(1, "4", `"width":84,"height":84`)
       expect db.transaction(tx => saved.find(edit tx, ann, 1))
-        == json.decode<saved.Versioned>(revision(1, red_quilt(with_seamless(whole, "false"))))
+        == json.decode<saved.Versioned>(revision(1, bed_quilt(is_seamless: false)))
 
-      edited = json.decode<saved.Versioned>(revision(1, red_quilt(with_seamless(whole))))
+      edited = json.decode<saved.Versioned>(revision(1, bed_quilt(is_seamless: true)))
       expect db.transaction(tx => saved.revise(edit tx, ann, 1, edited)).version == 2
       expect db.transaction(tx => saved.find(edit tx, ann, 1)).design == edited.design
 
@@ -933,7 +953,7 @@ fn of_each_fabric(quoted: Reply, field: Str) -> List<Text> {
 test "a Friendship Star is quoted with its whole quilt, and as before once that's taken away" {
   with_server(() => {
     ann = join("ann")
-    path = "/designs/{ann.post("/designs", friendship_star).int_at("id")}"
+    path = save(ann, friendship_star)
     first = ann.get("{path}/yardage")
     expect of_each_fabric(first, "yards") == ["1 5/8", "1 3/4", "0"]
     expect not first.body.contains("quilt")
@@ -942,7 +962,7 @@ test "a Friendship Star is quoted with its whole quilt, and as before once that'
       \{"width":60,"height":72,"borders":[\{"fabric":"gold","width":2},\{"fabric":"stripe","width":5}],
       "binding":\{"fabric":"gold"},"backing":\{"fabric":"cream"}}
       """
-    expect ann.put(path, revision(1, with_quilt(friendship_star, whole))).status() == 200
+    expect ann.put(path, revision(1, with_field(friendship_star, "quilt", whole))).status() == 200
     expect ann.get(path).json_at("design.quilt")
       == """
         \{"width":"60","height":"72","borders":[\{"fabric":"gold","width":"2","is_seamless":false},
@@ -954,7 +974,7 @@ test "a Friendship Star is quoted with its whole quilt, and as before once that'
     expect quoted.json_at("quilt") == `{"width":"74","height":"86"}`
     expect of_each_fabric(quoted, "strips_length") == ["97", "148 1/2", "247 1/2"]
     expect of_each_fabric(quoted, "yards") == ["2 3/4", "4 1/8", "6 7/8"]
-    expect csv.rows(ann.get("{path}/chart.csv").body, ',').map(row => row.join("|"))[1..] == [
+    expect chart_of(ann, path)[1..] == [
       "gold|2 3/4 yd||||||||",
       "gold||7|4 7/8 in|point|8|4 7/8 in|4 7/8 in|no|cut on one diagonal",
       "gold||1|4 7/8 in|point|4|4 7/8 in|4 7/8 in|no|cut on one diagonal",
@@ -985,11 +1005,12 @@ fn chart_of(quilter: TestClient, path: Str) -> List<Text> {
 test "a one-way print's side borders may be just as wide as the fabric" {
   with_server(() => {
     ann = join("ann")
-    sent = red_quilt(red_borders(1, "39 1/2", `"width":10,"height":10`), is_directional: true)
-    quoted = quote_of(ann, sent)
+    sent = red_quilt(red_borders(1, "39 1/2", ("10", "10")), is_directional: true)
+    path = save(ann, sent)
+    quoted = ann.get("{path}/yardage")
     expect quoted.json_at("quilt") == `{"width":"89","height":"89"}`
     expect quoted.text_at("fabrics.0.strips_length") == "221"
-    expect chart_of(ann, "/designs/1")[1..] == [
+    expect chart_of(ann, path)[1..] == [
       "red|6 1/4 yd||||||||",
       "red||5|40 in|border 1|1|40 in|40 in|no|join end to end with straight seams, then cut two lengths of 89 1/2 in",
       "red||2|10 1/2 in|border 1 sides|1|40 in|10 1/2 in|no|",
@@ -1004,10 +1025,11 @@ test "a joined border round a seamless one has sides of its own only in a one-wa
       \{"width":20,"height":30,
       "borders":[\{"fabric":"red","width":2,"is_seamless":true},\{"fabric":"red","width":3}]}
       """
-    one_way = quote_of(ann, red_quilt(bordered, is_directional: true))
+    path = save(ann, red_quilt(bordered, is_directional: true))
+    one_way = ann.get("{path}/yardage")
     expect one_way.json_at("quilt") == `{"width":"30","height":"40"}`
     expect one_way.text_at("fabrics.0.strips_length") == "44"
-    expect chart_of(ann, "/designs/1")[1..] == [
+    expect chart_of(ann, path)[1..] == [
       "red|1 1/4 yd||||||||",
       "red||1|34 1/2 in|border 2 sides|2|3 1/2 in|34 1/2 in|no|",
       "red||||border 1 sides|2|2 1/2 in|30 1/2 in|no|",
@@ -1029,7 +1051,7 @@ fn expect_refusal(reply: Reply, code: Str, field: Str) {
 test "each way that a border can't be cut has its own refusal" {
   with_server(() => {
     ann = join("ann")
-    (small, large) = (`"width":10,"height":10`, `"width":84,"height":84`)
+    small = ("10", "10")
     for (sent, code, field, message) in [
       (
         red_quilt(red_borders(1, "39 5/8", small), is_directional: true),
@@ -1038,13 +1060,13 @@ test "each way that a border can't be cut has its own refusal" {
         "with its seam allowances, this border's side is wider than its one-way print",
       ),
       (
-        red_quilt(with_seamless(red_borders(1, "39 5/8", small))),
+        red_quilt(red_borders(1, "39 5/8", small, is_seamless: true)),
         "too_wide",
         "width",
         "with its seam allowances, this seamless border is wider than its fabric",
       ),
       (
-        red_quilt(with_seamless(red_borders(1, "4", large)), is_directional: true),
+        red_quilt(red_borders(1, "4", ("84", "84"), is_seamless: true), is_directional: true),
         "too_wide",
         "is_seamless",
         "this border's top and bottom are too long to cut whole without rotating its one-way print",
@@ -1066,7 +1088,7 @@ test "each way that a border can't be cut has its own refusal" {
 test "a design with many faults is refused for one at a time, in order" {
   with_server(() => {
     ann = join("ann")
-    var sent = json.decode<json.Tree>("""
+    var sent = tree_of("""
       \{"name":"Faulty","blocks":1,"fabrics":[
       \{"name":"red","usable_width":40,"is_directional":false},
       \{"name":"red","usable_width":40,"is_directional":false}],
@@ -1099,10 +1121,10 @@ test "a design with many faults is refused for one at a time, in order" {
 test "a chart's file is named for its fabric" {
   with_server(() => {
     ann = join("ann")
-    _ = quote_of(ann, red_quilt(`{"width":9,"height":9}`))
-    expect ann.get("/designs/1/chart.csv").header("content-disposition")
+    path = save(ann, red_quilt(`{"width":9,"height":9}`))
+    expect ann.get("{path}/chart.csv").header("content-disposition")
       == `attachment; filename="cutting-chart.csv"; filename*=UTF-8''cutting-chart.csv`
-    expect ann.get("/designs/1/chart.csv?fabric=red").header("content-disposition")
+    expect ann.get("{path}/chart.csv?fabric=red").header("content-disposition")
       == `attachment; filename="cutting-chart-red.csv"; filename*=UTF-8''cutting-chart-red.csv`
   })
 }
@@ -1110,20 +1132,24 @@ test "a chart's file is named for its fabric" {
 test "a design with no fabrics has an empty quote, and a chart of just the headings" {
   with_server(() => {
     ann = join("ann")
-    expect quote_of(ann, `{"name":"Empty","blocks":1,"fabrics":[],"pieces":[]}`).body
-      == `{"increment":"1/8","fabrics":[]}`
-    expect chart_of(ann, "/designs/1")
+    path = save(ann, `{"name":"Empty","blocks":1,"fabrics":[],"pieces":[]}`)
+    expect ann.get("{path}/yardage").body == `{"increment":"1/8","fabrics":[]}`
+    expect chart_of(ann, path)
       == ["Fabric|Buy|Strips to cut|Strip length|Piece|Cuts per strip|Across|Along|Rotated|Then"]
   })
 }
 
 // A Sawtooth Star with every part of a quilt.
 fn whole_star(name: Str) -> Text {
-  with_quilt(star_named(name), """
-    \{"width":72,"height":84,"borders":[\{"fabric":"red/white stripe","width":4},
-    \{"fabric":"cream","width":2,"is_seamless":true}],
-    "binding":\{"fabric":"cream","strip_width":2},"backing":\{"fabric":"cream","overhang":3}}
-    """)
+  with_field(
+    star(name),
+    "quilt",
+    """
+      \{"width":72,"height":84,"borders":[\{"fabric":"red/white stripe","width":4},
+      \{"fabric":"cream","width":2,"is_seamless":true}],
+      "binding":\{"fabric":"cream","strip_width":2},"backing":\{"fabric":"cream","overhang":3}}
+      """,
+  )
 }
 
 fn set_up_quilter(name: Str) -> Customer {
@@ -1133,7 +1159,7 @@ fn set_up_quilter(name: Str) -> Customer {
   phone = log_in_on_phone(name)
   _ = laptop.post("/designs", whole_star("{name} one").replace("goose", "{name} goose"))
   _ = laptop.put(
-    save_star(laptop, "{name} two"),
+    save(laptop, star("{name} two")),
     revision(1, whole_star("{name} three").replace("goose", "{name} duck")),
   )
   _ = laptop.get("/designs?after={laptop.get("/designs?limit=1").text_at("next")}")
