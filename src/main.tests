@@ -1,5 +1,4 @@
 // These tests run the real server beside an empty database, on a simulated network and clock.
-import csv
 import error
 import json
 import keys { FakeKeys }
@@ -14,17 +13,19 @@ import server/scenarios {
 import server/test_db
 import server/two_worlds
 import ./saved
+import ./scenes/bodies {
+  bed_quilt, plain, red_borders, red_quilt, revision, star, tree_of, with_field,
+}
+import ./scenes/steps {
+  chart_of, is_signed_in, join, log_in_on_laptop, log_in_on_phone, login_of, quote_of, save,
+}
 
 with scenarios
 
 // The test database accepts any client, so its password is empty.
 with Keys, KeyChecks = FakeKeys.with_keys([("DATABASE_URL", "".bytes)])
 
-fn with_server(scene: fn()) { test_db.run(main, database.Migrations.steps, scene) }
-
-fn login_of(name: Str) -> Text {
-  json.object().put("name", name).put("password", "{name} sews at night").finish()
-}
+pub fn with_server(scene: fn()) { test_db.run(main, database.Migrations.steps, scene) }
 
 test "a name can only be taken once, and needs a good password" {
   with_server(() => {
@@ -33,22 +34,6 @@ test "a name can only be taken once, and needs a good password" {
     expect anonymous().post("/join", login_of("Ann")).status() == 409
     expect anonymous().post("/join", `{"name":"bo","password":"short"}`).status() == 400
   })
-}
-
-fn join(name: Str) -> TestClient {
-  as_user(name).with_login(anonymous().post("/join", login_of(name)))
-}
-
-fn log_in_on_laptop(name: Str) -> TestClient {
-  as_user(name).with_login(anonymous().post("/login", login_of(name)))
-}
-
-const iphone: Str = "Mozilla/5.0 (iPhone; CPU iPhone OS 17_0 like Mac OS X) AppleWebKit/605.1.15 (KHTML, like Gecko) Version/17.0 Mobile/15E148 Safari/604.1"
-
-fn log_in_on_phone(name: Str) -> TestClient {
-  wait(1s)  // Sessions are listed by when they began.
-  as_user(name)
-    .with_login(anonymous().with_header("user-agent", iphone).post("/login", login_of(name)))
 }
 
 test "the laptop signs a lost phone out, and it stays out after a restart" {
@@ -106,12 +91,6 @@ test "a new password needs the old one, and shuts the phone out" {
     expect anonymous().post("/login", `{"name":"ann","password":"ann sews at dawn"}`).status()
       == 200
   })
-}
-
-fn is_signed_in(device: TestClient) -> Bool {
-  status = device.get("/designs").status()
-  expect status == 200 or status == 401
-  status == 200
 }
 
 fn sign_the_others_out(device: TestClient) {
@@ -284,87 +263,6 @@ test "the 21st sign-in ends the least recently used, and no other" {
   })
 }
 
-// A reply that takes over five seconds fails the scene.
-fn health() -> Int { anonymous().with_timeout(5s).get("/healthz").status() }
-
-test "the health check fails while the database refuses or is silent, and passes once it's back" {
-  with_server(() => {
-    expect health() == 200
-    for outage in [PeerResponse.down, :stall] {
-      set_peer("sql", outage)
-      wait(1s)  // An answer is reused for a quarter of a second.
-      expect health() == 503
-      set_peer("sql", :ok)
-      wait(1s)
-      expect health() == 200
-    }
-  })
-}
-
-table Outage | response: PeerResponse {
-  refuses    | :down
-  is_silent  | :stall
-  hangs_up   | :drop
-}
-
-type Few = Int where 0 <= it <= 20
-
-// `quilters` is how many requests come at once before the outage, and as many again during it.
-data Trouble { outage: Outage, quilters: Few, probes: Few }
-
-// The probes overlap, and the first has a token, which a health check mustn't stop to look up.
-fn expect_health(status: Int, probes: Few, quilter: TestClient) {
-  wait(1s)
-  _ = tasks.map_index(1 + probes, i => {
-    wait(700ms * i)
-    prober = if i == 0 { quilter } else { anonymous() }
-    expect prober.with_timeout(5s).get("/healthz").status() == status
-  })
-}
-
-test "through any outages, the health check says within five seconds whether quilters are served" (
-  troubles: [Trouble; 2],
-) {
-  set_time_limit(120s)
-  with_server(() => {
-    ann = join("ann")
-    for trouble in troubles {
-      expect tasks.map_index(trouble.quilters, _ => is_signed_in(ann)).all(is_served => is_served)
-      set_peer("sql", trouble.outage.response)
-      (statuses, _) = tasks.all(
-        () => tasks.map_index(trouble.quilters, _ => ann.get("/designs").status()),
-        () => expect_health(503, trouble.probes, ann),
-      )
-
-      expect statuses.all(status => status == 503)
-      set_peer("sql", :ok)
-      expect_health(200, trouble.probes, ann)
-      expect is_signed_in(ann)
-    }
-  })
-}
-
-// A Sawtooth Star, with a twelve-inch block. This is just how the service writes it.
-fn star(name: Str = "Star") -> Text {
-  """
-    \{"name":{json.quote(name)},"blocks":42,"seam_allowance":"1/4","fabrics":[
-    \{"name":"cream","usable_width":"40","is_directional":false},
-    \{"name":"red/white stripe","usable_width":"42 1/2","is_directional":true}],"pieces":[
-    \{"label":"center","fabric":"red/white stripe","shape":"square","width":"6","per_block":1},
-    \{"label":"point","fabric":"red/white stripe","shape":"half_square_triangle","width":"3","per_block":8},
-    \{"label":"goose","fabric":"cream","shape":"quarter_square_triangle","width":"6","per_block":4},
-    \{"label":"corner","fabric":"cream","shape":"square","width":"3","per_block":4},
-    \{"label":"sashing","fabric":"cream","shape":"rectangle","width":"2","height":"12","per_block":2}]}
-    """.replace("\n", "")
-}
-
-// Returns the new design's path.
-fn save(quilter: TestClient, design_json: Str) -> Text {
-  added = quilter.post("/designs", design_json)
-  expect added.status() == 201
-  "/designs/{added.int_at("id")}"
-}
-
 test "a design that's saved on the laptop is the same on the phone, after a restart" {
   with_server(() => {
     path = save(join("ann"), star())
@@ -463,12 +361,6 @@ test "a phone that saves while it's being signed out is either refused or saved,
     expect ended == 204 and not is_signed_in(phone)
     expect added == if laptop.get("/designs").int_at("items.size") == 1 { 201 } else { 401 }
   })
-}
-
-const plain: Str = `{"name":"Plain","blocks":9,"seam_allowance":"1/2","fabrics":[{"name":"blue","usable_width":"44","is_directional":false}],"pieces":[{"label":"all","fabric":"blue","shape":"square","width":"10","per_block":1}]}`
-
-fn revision(version: Int, design_json: Str) -> Text {
-  "\{\"version\":{version},\"design\":{design_json}}"
 }
 
 test "a revision replaces the whole design, and one that's stale or can't be cut changes nothing" {
@@ -678,15 +570,6 @@ test "a cutting chart downloads for one fabric, or for them all" {
   })
 }
 
-// Sets the value at a path such as "quilt.borders.0.width".
-fn with_field(object_json: Str, path: Str, value_json: Str) -> Text {
-  var tree = tree_of(object_json)
-  expect tree.put_at(path.split('.').list(), tree_of(value_json))
-  tree.json()
-}
-
-fn tree_of(text: Str) -> json.Tree { json.try_decode<json.Tree>(text) else panic("it isn't JSON") }
-
 test "a quilt is saved, revised and removed with its design" {
   with_server(() => {
     ann = join("ann")
@@ -724,43 +607,6 @@ test "a design that was saved before there were quilts has none, and can be give
       expect db.transaction(tx => saved.find(edit tx, ann, 1)).design == edited.design
     }
   })
-}
-
-// A design whose block has no pieces, with one fabric.
-fn red_quilt(quilt_json: Str, usable_width: Str = "40", is_directional: Bool = false) -> Text {
-  red = json.object()
-    .put("name", "red")
-    .put("usable_width", usable_width)
-    .put("is_directional", is_directional)
-    .finish()
-  json.object()
-    .put("name", "Red")
-    .put("blocks", 1)
-    .raw_list("fabrics", [red])
-    .raw_list("pieces", [])
-    .raw("quilt", quilt_json)
-    .finish()
-}
-
-// A quilt whose borders are all alike. `is_seamless` is only sent if it's given.
-fn red_borders(
-  count: Size,
-  width: Str,
-  size: (Str, Str) = ("9", "9"),
-  is_seamless: Bool? = none,
-) -> Text {
-  var border = json.object().put("fabric", "red").put("width", width)
-  if is_seamless is some(given) { border = border.put("is_seamless", given) }
-  json.object()
-    .put("width", size.0)
-    .put("height", size.1)
-    .raw_list("borders", List.filled(count, border.finish()))
-    .finish()
-}
-
-// It's 84 inches square, inside a border of 4.
-fn bed_quilt(is_seamless: Bool? = none) -> Text {
-  red_quilt(red_borders(1, "4", ("84", "84"), is_seamless))
 }
 
 test "a quilt that can't be made is refused, new or revised, with the field at fault" {
@@ -870,10 +716,6 @@ test "a seamless border's cuts are given as they lie in the quilt" {
       and joined.text_at("fabrics.0.yards") == "1 1/8"
     expect quote_of(ann, bed_quilt(is_seamless: false)).body == joined.body
   })
-}
-
-fn quote_of(quilter: TestClient, design_json: Str) -> Reply {
-  quilter.get("{save(quilter, design_json)}/yardage")
 }
 
 test "each border chooses whether it's seamless, and that's saved and revised with the design" {
@@ -996,10 +838,6 @@ test "a Friendship Star is quoted with its whole quilt, and as before once that'
     expect ann.put(path, revision(2, friendship_star)).status() == 200
     expect ann.get("{path}/yardage").body == first.body
   })
-}
-
-fn chart_of(quilter: TestClient, path: Str) -> List<Text> {
-  csv.rows(quilter.get("{path}/chart.csv").body, ',').map(row => row.join("|"))
 }
 
 test "a one-way print's side borders may be just as wide as the fabric" {
