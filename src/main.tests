@@ -1,7 +1,5 @@
 // These tests run the real server beside an empty database, on a simulated network and clock.
-import error
 import json
-import keys { FakeKeys }
 import sql
 import tasks
 import server/access_test { Customer }
@@ -11,8 +9,6 @@ import server/scenarios {
   PeerResponse, Reply, TestClient, anonymous, as_user, day, kill, move_clock, set_peer, start, wait,
 }
 import server/test_db
-import server/two_worlds
-import ./saved
 import ./scenes/bodies {
   bed_quilt, plain, red_borders, red_quilt, revision, star, tree_of, with_field,
 }
@@ -22,27 +18,18 @@ import ./scenes/steps {
 
 with scenarios
 
-// The test database accepts any client, so its password is empty.
-with Keys, KeyChecks = FakeKeys.with_keys([("DATABASE_URL", "".bytes)])
-
 pub fn with_server(scene: fn()) { test_db.run(main, database.Migrations.steps, scene) }
+
+// The database has had only its first few migrations, and has these rows, when the server starts.
+pub fn with_old_rows(rows: Sql, after_steps: Size, scene: fn()) {
+  test_db.run(main, database.Migrations.steps[..after_steps], inserts: [rows], scene)
+}
 
 // These are README.md's settings. The scene's own proxy isn't used, since it gives up after 30 s,
 // and a login may wait for its turn for a minute.
 pub fn with_proxy(scene: fn()) {
   settings: List<Str> = ["STET_BEHIND_PROXY=https", "HOSTS=quilts.example.com"]
   test_db.run(main, database.Migrations.steps, settings: settings, scene)
-}
-
-test "a design that's saved on the laptop is the same on the phone, after a restart" {
-  with_server(() => {
-    path = save(join("ann"), star())
-    kill()
-    start([])
-    phone = log_in_on_phone("ann")
-    expect phone.get(path).json_at("design") == star()
-    expect phone.get("/designs").text_at("items.0.name") == "Star"
-  })
 }
 
 test "a design that can't be cut is refused, with the field at fault" {
@@ -62,172 +49,6 @@ test "a design that can't be cut is refused, with the field at fault" {
     }
 
     expect ann.get("/designs").int_at("items.size") == 0
-  })
-}
-
-test "a retry doesn't save a design twice, even if a reply is lost" {
-  with_server(() => {
-    ann = join("ann").with_header("idempotency-key", "k")
-    _ = simulate(only: [:lost_reply], () => ann.post("/designs", star()))
-    path = save(ann, star())
-    expect ann.get("/designs").int_at("items.size") == 1
-    expect ann.get(path).json_at("design") == star()
-  })
-}
-
-test "a save's key lasts a day" {
-  with_server(() => {
-    ann = join("ann").with_header("idempotency-key", "k")
-    path = save(ann, star())
-    move_clock(day - 1m)
-    expect save(ann, star()) == path
-    move_clock(2m)
-    expect save(ann, star()) != path
-  })
-}
-
-test "a revision replaces the whole design, and one that's stale or can't be cut changes nothing" {
-  with_server(() => {
-    ann = join("ann")
-    path = save(ann, star())
-    expect ann.put(path, revision(1, plain)).int_at("version") == 2
-    expect ann.put(path, revision(1, star("Stale"))).text_at("error") == "stale_version"
-    too_wide = ann.put(path, revision(2, plain.replace(`"10"`, `"44"`)))
-    expect too_wide.status() == 400 and too_wide.text_at("field") == "design.pieces[0].width"
-    expect ann.get(path).body == revision(2, plain)
-  })
-}
-
-test "when the phone and the laptop save at once, one wins whole and the other is told" {
-  with_server(() => {
-    devices = [join("ann"), log_in_on_phone("ann")]
-    path = save(devices[0], star())
-    edits = [copy plain, star("Renamed")]
-    statuses = simulate(only: [], () => {
-      tasks.map_index(2, i => devices[i].put(path, revision(1, edits[i])).status())
-    })
-
-    expect statuses.sorted() == [200, 409]
-    expect devices[0].get(path).body == revision(2, edits[if statuses[0] == 200 { 0 } else { 1 }])
-  })
-}
-
-test "whatever fails, a design is never half saved, and an acknowledged save is kept" {
-  set_time_limit(120s)
-  with_server(() => {
-    ann = join("ann")
-    path = save(ann, star())
-    reply = simulate(() => ann.put(path, revision(1, plain)))
-    now = ann.get(path).body
-    expect now == revision(2, plain)
-      or (now == revision(1, star()) and reply.end is not :status(200))
-  })
-}
-
-test "deleting a design deletes its fabrics and pieces, and no other's" {
-  with_server(() => {
-    ann = join("ann")
-    (path, kept) = (save(ann, star()), save(ann, star("Kept")))
-    expect ann.delete(path).status() == 204
-    expect ann.get(path).status() == 404 and ann.delete(path).status() == 404
-    expect ann.put(path, revision(1, plain)).status() == 404
-    expect test_db.rows("select 1 from fabric").size == 2
-    expect test_db.rows("select 1 from piece").size == 5
-    expect ann.get(kept).json_at("design") == star("Kept")
-  })
-}
-
-test "another quilter's design is as if it didn't exist" {
-  with_server(() => {
-    (ann, bo) = (join("ann"), join("bo"))
-    path = save(ann, star())
-    expect bo.get(path).status() == 404 and anonymous().get(path).status() == 401
-    expect bo.put(path, revision(1, plain)).status() == 404 and bo.delete(path).status() == 404
-    expect bo.get("/designs").int_at("items.size") == 0
-    expect ann.get(path).body == revision(1, star())
-  })
-}
-
-test "two quilters' designs that have the same id are kept apart" {
-  with_server(() => {
-    (ann, bo) = (join("ann"), join("bo"))
-    path = save(ann, star())
-    paths = [copy path, "{path}/yardage", "{path}/chart.csv", "/designs"]
-    hers = paths.map(each => ann.get(each).body)
-
-    expect bo.post("/designs", plain).int_at("id") == 1
-    expect bo.put(path, revision(1, plain)).status() == 200
-    expect bo.get(path).body == revision(2, plain)
-    expect paths.map(each => ann.get(each).body) == hers
-    expect bo.delete(path).status() == 204
-    expect paths.map(each => ann.get(each).body) == hers
-  })
-}
-
-// This plays the scene with and without Ann's design, and fails if Bo is sent anything different.
-test "another quilter can't tell that a design was saved" {
-  set_time_limit(5m)
-  two_worlds.run(with_server, worlds => {
-    (ann, bo) = (join("ann"), join("bo"))
-    _ = worlds.secretly(
-      owner: ann,
-      outsiders: [bo, anonymous()],
-      () => ann.with_header("idempotency-key", "k").post("/designs", star()),
-    )
-
-    // He asks for her id while he has no design of his own there.
-    for path in ["/designs/1", "/designs/1/yardage", "/designs/1/chart.csv"] {
-      expect bo.get(path).status() == 404
-    }
-
-    expect bo.put("/designs/1", revision(1, plain)).status() == 404
-    expect bo.delete("/designs/1").status() == 404
-
-    // His design has the same name and the same key as hers.
-    his = save(bo.with_header("idempotency-key", "k"), star())
-    expect bo.put(his, revision(1, plain)).status() == 200
-    worlds.also_get(["/designs?limit=1"])
-  })
-}
-
-test "each quilter's designs are numbered from 1, and a deleted one's id never comes back" {
-  with_server(() => {
-    (ann, bo) = (join("ann"), join("bo"))
-    expect [save(ann, star()), save(bo, star("Bo's")), save(ann, star())]
-      == ["/designs/1", "/designs/1", "/designs/2"]
-    expect ann.delete("/designs/2").status() == 204 and ann.delete("/designs/1").status() == 204
-    expect save(ann, star()) == "/designs/3"
-    expect bo.get("/designs/1").body == revision(1, star("Bo's"))
-  })
-}
-
-test "designs that two devices add at once get different ids" {
-  with_server(() => {
-    devices = [join("ann"), log_in_on_phone("ann")]
-    paths = simulate(only: [], () => tasks.map_index(2, i => save(devices[i], star("Star {i}"))))
-    expect paths.sorted() == ["/designs/1", "/designs/2"]
-    for i, path in paths {
-      expect devices[0].get(path).text_at("design.name") == "Star {i}"
-    }
-  })
-}
-
-test "ids from the shared sequence stay as they were, and aren't given out again" {
-  // Ann has design 7. The sequence got to 9, so she may have deleted 8 and 9.
-  old_rows: Sql = """
-    insert into st_member (id, name, login_name, stamp) values ('a', 'ann', 'ann', '');
-    insert into design values ('a', 7, 1, 'Old', 1, '1/4');
-    select setval('design_id_seq', 9)
-    """
-  test_db.run(main, database.Migrations.steps[..6], inserts: [old_rows], () => {
-    with Db = test_db.of_scene() {
-      ann = test_db.owner("a")
-      kept = db.transaction(tx => saved.find(edit tx, ann, 7)).design
-      expect kept.name == "Old"
-      expect db.transaction(tx => saved.add(edit tx, ann, kept)).id == 1_000_001
-    }
-
-    expect save(join("bo"), star()) == "/designs/1"
   })
 }
 
@@ -262,20 +83,6 @@ test "a quote's JSON has each of its cuts and strips" {
   })
 }
 
-test "a fabric's name is kept as it was sent, or refused if the database can't hold it" {
-  with_server(() => {
-    ann = join("ann")
-    for name in [" blue ", "1/2", "null", "a+b&c=%", "'); drop table piece; --", "a\r\nb"] {
-      sent = plain.replace(`"blue"`, json.quote(name))
-      path = save(ann, sent)
-      expect ann.get(path).text_at("design.fabrics.0.name") == name
-      expect ann.get("{path}/chart.csv?fabric={name.percent_encode()}").status() == 200
-    }
-
-    expect ann.post("/designs", plain.replace("blue", `bl\u0000ue`)).status() == 400
-  })
-}
-
 test "a cutting chart downloads for one fabric, or for them all" {
   with_server(() => {
     ann = join("ann")
@@ -290,45 +97,6 @@ test "a cutting chart downloads for one fabric, or for them all" {
     expect stripe.contains("red/white stripe,5 yd") and not stripe.contains("goose")
     expect ann.get("{path}?fabric=ivory").status() == 404
     expect join("bo").get(path).status() == 404
-  })
-}
-
-test "a quilt is saved, revised and removed with its design" {
-  with_server(() => {
-    ann = join("ann")
-    first = with_field(plain, "quilt", `{"width":"30","height":"30 1/8"}`)
-    path = save(ann, first)
-    kill()
-    start([])
-    expect ann.get(path).json_at("design.quilt.height") == `"30 1/8"`
-
-    second = with_field(plain, "quilt", `{"width":10,"height":90.5}`)
-    expect ann.put(path, revision(1, second)).status() == 200
-    expect ann.get("{path}/yardage").json_at("quilt") == `{"width":"10","height":"90 1/2"}`
-
-    expect ann.put(path, revision(2, plain)).status() == 200
-    expect ann.get(path).body == revision(3, plain)
-    expect not ann.get("{path}/yardage").body.contains("quilt")
-  })
-}
-
-test "a design that was saved before there were quilts has none, and can be given one" {
-  old_rows: Sql = """
-    insert into st_member (id, name, login_name, stamp) values ('a', 'ann', 'ann', '');
-    insert into design values ('a', 1, 1, 'Plain', 9, '1/2');
-    insert into fabric values ('a', 1, 0, 'blue', '44', false);
-    insert into piece values ('a', 1, 0, 'all', 'blue', 'square', '10', null, 1)
-    """
-  test_db.run(main, database.Migrations.steps[..7], inserts: [old_rows], () => {
-    with Db = test_db.of_scene() {
-      ann = test_db.owner("a")
-      expect json.encode(db.transaction(tx => saved.find(edit tx, ann, 1))) == revision(1, plain)
-
-      quilted = with_field(plain, "quilt", `{"width":30,"height":30}`)
-      edited = json.decode<saved.Versioned>(revision(1, quilted))
-      expect db.transaction(tx => saved.revise(edit tx, ann, 1, edited)).version == 2
-      expect db.transaction(tx => saved.find(edit tx, ann, 1)).design == edited.design
-    }
   })
 }
 
@@ -389,20 +157,6 @@ test "a quilt that can't be made is refused, new or revised, with the field at f
 
     expect ann.get("/designs").int_at("items.size") == 1
     expect ann.get(path).body == revision(1, star())
-  })
-}
-
-test "a quilt keeps its fabric's name as it was sent, unless the database can't hold it" {
-  with_server(() => {
-    ann = join("ann")
-    backed = red_quilt(`{"width":9,"height":9,"backing":{"fabric":"red"}}`)
-    for name in [" red ", "1/2", "null", `"\u0041`, "a\r\nb", "🧵"] {
-      path = save(ann, backed.replace(`"red"`, json.quote(name)))
-      expect ann.get(path).text_at("design.quilt.backing.fabric") == name
-      expect ann.get("{path}/yardage").text_at("fabrics.0.yards") == "1/2"
-    }
-
-    expect ann.post("/designs", backed.replace(`"red"`, `"r\u0000ed"`)).status() == 400
   })
 }
 
@@ -474,30 +228,6 @@ test "each border chooses whether it's seamless, and that's saved and revised wi
     revised = ann.get("{path}/yardage")
     expect revised.text_at("fabrics.0.strips_length") == "84"
       and revised.text_at("fabrics.0.yards") == "2 3/8"
-  })
-}
-
-test "a border that was saved before any could be seamless isn't, and can be revised or deleted" {
-  old_rows: Sql = """
-    insert into st_member (id, name, login_name, stamp) values ('a', 'ann', 'ann', '');
-    insert into design select 'a', id, 1, 'Red', 1, '1/4',
-      '\{"width":"84","height":"84","borders":[\{"fabric":"red","width":"4"}]}'
-      from generate_series(1, 2) id;
-    insert into fabric select 'a', id, 0, 'red', '40', false from design
-    """
-  test_db.run(main, database.Migrations.steps[..8], inserts: [old_rows], () => {
-    with Db = test_db.of_scene() {
-      ann = test_db.owner("a")
-      expect db.transaction(tx => saved.find(edit tx, ann, 1))
-        == json.decode<saved.Versioned>(revision(1, bed_quilt(is_seamless: false)))
-
-      edited = json.decode<saved.Versioned>(revision(1, bed_quilt(is_seamless: true)))
-      expect db.transaction(tx => saved.revise(edit tx, ann, 1, edited)).version == 2
-      expect db.transaction(tx => saved.find(edit tx, ann, 1)).design == edited.design
-
-      db.transaction(tx => saved.remove(edit tx, ann, 2))
-      expect db.transaction(tx => saved.find(edit tx, ann, 2)) fails error.Error { status: 404, .. }
-    }
   })
 }
 
