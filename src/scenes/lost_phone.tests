@@ -1,7 +1,7 @@
 // Signing a lost phone out, whatever its thief does and whatever fails.
 import tasks
 import server/scenarios { TestClient, anonymous, as_user, kill, start, wait }
-import ../main { with_server, with_proxy }
+import ../main { with_proxy, with_server }
 import ./bodies { plain, star }
 import ./steps { is_signed_in, join, log_in_on_laptop, log_in_on_phone, login_of, save }
 

@@ -1,4 +1,4 @@
-// What older builds saved still opens.
+// Designs that older builds saved, which still have to open.
 import error
 import json
 import keys { FakeKeys }
@@ -6,8 +6,8 @@ import sql
 import server/db { Db }
 import server/scenarios
 import server/test_db
-import ../saved
 import ../main { with_old_rows }
+import ../saved
 import ./bodies { bed_quilt, plain, revision, star, with_field }
 import ./steps { join, save }
 
