@@ -5,60 +5,13 @@ import csv
 import io
 import json
 import math
-import os
 import random
 import re
-import subprocess
-import time
-import urllib.error
 import urllib.parse
-import urllib.request
 from collections import Counter
-from concurrent.futures import ThreadPoolExecutor
 from fractions import Fraction
 
-token = None
-
-
-def call(method, path, body=None, key=None):
-    headers = {"content-type": "application/json"}
-    if key:
-        headers["idempotency-key"] = key
-    if token:
-        headers["authorization"] = f"Bearer {token}"
-    data = None if body is None else json.dumps(body).encode()
-    request = urllib.request.Request(os.environ["URL"] + path, data, headers, method=method)
-    try:
-        with urllib.request.urlopen(request, timeout=60) as reply:
-            return reply.status, reply.read().decode("utf-8-sig")
-    except urllib.error.HTTPError as refusal:
-        return refusal.code, refusal.read().decode()
-
-
-def expect(status, method, path, body=None):
-    began = time.monotonic()
-    got, text = call(method, path, body)
-    assert got == status, (method, path, got, text[:300])
-    print(f"{method} {path[:40]}: {len(text)} characters in {time.monotonic() - began:.2f} s")
-    return text
-
-
-def wait_until_ready():
-    for _ in range(600):
-        try:
-            if call("GET", "/healthz")[0] == 200:
-                return
-        except OSError:
-            pass
-        time.sleep(0.1)
-    raise AssertionError("the server didn't start")
-
-
-def join(name):
-    """Makes the calls that follow as a new quilter."""
-    global token
-    login = {"name": name, "password": f"{name} sews at night"}
-    token = json.loads(expect(201, "POST", "/join", login))["token"]
+from service import PORTS, expect, join, running, save
 
 
 def longest_name(number):
@@ -295,38 +248,34 @@ def follow_chart(design, text, increment):
     return bought
 
 
-def check_quote(design, path, increment):
-    bought = follow_chart(design, expect(200, "GET", f"{path}/chart.csv?increment={increment}"), increment)
-    quote = json.loads(expect(200, "GET", f"{path}/yardage?increment={increment}"))
+def check_quote(quilter, design, path, increment):
+    bought = follow_chart(design, expect(200, quilter, "GET", f"{path}/chart.csv?increment={increment}"), increment)
+    quote = json.loads(expect(200, quilter, "GET", f"{path}/yardage?increment={increment}"))
     assert {each["fabric"]: number(each["yards"]) for each in quote["fabrics"]} == bought
     size = {side: number(text) for side, text in quote["quilt"].items()} if "quilt" in quote else None
     assert size == sew_quilt(design)[0]
 
 
-def save(design):
-    return f"/designs/{json.loads(expect(201, 'POST', '/designs', design))['id']}"
-
-
-def try_everyday_designs():
+def try_everyday_designs(quilter):
     rng = random.Random(2)
     for seam in [0, 1 / 8, 1 / 4, 3 / 8, 1 / 2, 5 / 8, 1, 2]:
         for increment in map(Fraction, ["1/8", "1/3", "1"]):
             design = everyday_design(rng, seam)
-            path = save(design)
-            check_quote(design, path, increment)
-            expect(204, "DELETE", path)
+            path = save(quilter, design)
+            check_quote(quilter, design, path, increment)
+            expect(204, quilter, "DELETE", path)
 
 
-def try_whole_quilts():
+def try_whole_quilts(quilter):
     rng = random.Random(3)
     seams = 20 * [0, 1 / 8, 1 / 4, 5 / 8, 2]
     for design in [most_joins()] + [with_everyday_quilt(rng, everyday_design(rng, seam)) for seam in seams]:
-        path = save(design)
-        check_quote(design, path, Fraction(1, 8))
-        expect(204, "DELETE", path)
+        path = save(quilter, design)
+        check_quote(quilter, design, path, Fraction(1, 8))
+        expect(204, quilter, "DELETE", path)
 
 
-def try_seamless_borders():
+def try_seamless_borders(quilter):
     rng, seen = random.Random(4), Counter()
     for seam in 30 * [0, 1 / 8, 1 / 4, 5 / 8, 2]:
         design = with_everyday_quilt(rng, everyday_design(rng, seam))
@@ -334,107 +283,47 @@ def try_seamless_borders():
             design["quilt"]["borders"].append({"fabric": "plain", "width": rng.randint(30 * 8, 60 * 8) / 8})
         design = with_seamless_borders(design, lambda: rng.random() < 0.6)
         if field := field_at_fault(design):
-            assert json.loads(expect(400, "POST", "/designs", design))["field"] == field
+            assert json.loads(expect(400, quilter, "POST", "/designs", design))["field"] == field
             seen[field.split(".")[-1]] += 1
             continue
-        path = save(design)
-        check_quote(design, path, Fraction(1, 8))
-        expect(204, "DELETE", path)
+        path = save(quilter, design)
+        check_quote(quilter, design, path, Fraction(1, 8))
+        expect(204, quilter, "DELETE", path)
         seen.update(border["fabric"] for border in design["quilt"]["borders"] if border["is_seamless"])
     assert set(seen) == {"plain", "stripe", "width", "is_seamless"}, seen
 
 
-def try_design(design):
-    path = save(design)
+def try_design(quilter, design):
+    path = save(quilter, design)
     design["pieces"].reverse()
-    expect(200, "PUT", path, {"version": 1, "design": design})
-    assert len(json.loads(expect(200, "GET", path))["design"]["pieces"]) == 500
-    check_quote(design, path, Fraction(1, 8))
-    expect(200, "GET", f"{path}/chart.csv?fabric={urllib.parse.quote(longest_name(0), safe='')}")
-    expect(204, "DELETE", path)
+    expect(200, quilter, "PUT", path, {"version": 1, "design": design})
+    assert len(json.loads(expect(200, quilter, "GET", path))["design"]["pieces"]) == 500
+    check_quote(quilter, design, path, Fraction(1, 8))
+    expect(200, quilter, "GET", f"{path}/chart.csv?fabric={urllib.parse.quote(longest_name(0), safe='')}")
+    expect(204, quilter, "DELETE", path)
 
 
-def try_limits():
-    too_many = largest_design(1, False, 10)
-    too_many["pieces"].append(too_many["pieces"][0])
-    expect(400, "POST", "/designs", too_many)
-
-    def save_empty(_):
-        return call("POST", "/designs", {"name": "A", "blocks": 1, "fabrics": [], "pieces": []})[0]
-
-    # The last places are raced for.
-    assert Counter(map(save_empty, range(998))) == {201: 998}
-    with ThreadPoolExecutor(4) as pool:
-        assert Counter(pool.map(save_empty, range(4))) == {201: 2, 409: 2}
-
-    # Pages list each design once, oldest first.
-    ids, query = [], ""
-    while query is not None:
-        page = json.loads(expect(200, "GET", f"/designs{query}"))
-        ids += [each["id"] for each in page["items"]]
-        query = f"?after={urllib.parse.quote(page['next'])}" if page.get("next") else None
-    assert len(ids) == 1000 and ids == sorted(set(ids))
-
-    # Deleting one makes room for just one, and another quilter's room is their own.
-    expect(204, "DELETE", f"/designs/{ids[0]}")
-    assert [save_empty(0), save_empty(1)] == [201, 409]
-    join("bo")
-    assert save_empty(0) == 201
+def try_too_many_pieces(quilter):
+    design = largest_design(1, False, 10)
+    design["pieces"].append(design["pieces"][0])
+    expect(400, quilter, "POST", "/designs", design)
 
 
-def try_endless_changes():
-    """A change's key is kept for a day, even if its design isn't."""
-    join("cy")
-    design, began = {"name": "A", "blocks": 1, "fabrics": [], "pieces": []}, time.monotonic()
-
-    def add(n):
-        return call("POST", "/designs", design, f"add {n}")[0]
-
-    def revise(n, version=1):
-        return call("PUT", f"/designs/{n}", {"version": version, "design": design}, f"revise {n} {version}")[0]
-
-    def delete(n):
-        return call("DELETE", f"/designs/{n}", key=f"delete {n}")[0]
-
-    # A quilter can bring in a full library, revise all of it and clear it out, without a pause.
-    for change, status in [(add, 201), (revise, 200), (delete, 204)]:
-        assert Counter(map(change, range(1, 1001))) == {status: 1000}
-
-    assert add(1001) == 201
-    version = 1
-    while (status := revise(1001, version)) == 200:
-        assert 3001 + version <= 5000 + (time.monotonic() - began), "one quilter can fill the database"
-        version += 1
-    assert status == 429
-
-    # They can still read at the fabric counter, and nobody else is held up.
-    assert json.loads(expect(200, "GET", "/designs/1001"))["version"] == version
-    join("di")
-    assert add(1) == 201
-
-
-with open("server.log", "w") as log:
-    server = subprocess.Popen([os.environ["PROGRAM"]], stdout=log, stderr=log)
-try:
-    wait_until_ready()
-    join("ann")
-    try_design(largest_design(1, False, 999))
-    try_design(largest_design(1, False, 20))
-    try_design(largest_design(100, True, 300))
-    try_design(longest_design())
-    try_design(with_largest_quilt(largest_design(1, False, 999)))
-    try_design(with_largest_quilt(largest_design(100, True, 300)))
-    try_design(with_largest_quilt(longest_design()))
-    try_design(with_seamless_borders(with_largest_quilt(largest_design(1, False, 999))))
-    try_design(with_seamless_borders(with_largest_quilt(largest_design(100, False, 300))))
+with running(PORTS[:1]):
+    ann = join("ann")
+    try_design(ann, largest_design(1, False, 999))
+    try_design(ann, largest_design(1, False, 20))
+    try_design(ann, largest_design(100, True, 300))
+    try_design(ann, longest_design())
+    try_design(ann, with_largest_quilt(largest_design(1, False, 999)))
+    try_design(ann, with_largest_quilt(largest_design(100, True, 300)))
+    try_design(ann, with_largest_quilt(longest_design()))
+    try_design(ann, with_seamless_borders(with_largest_quilt(largest_design(1, False, 999))))
+    try_design(ann, with_seamless_borders(with_largest_quilt(largest_design(100, False, 300))))
     # These have eight pieces to a fabric, which is the most that are tried every way round.
-    try_design(largest_design(63, False, 300))
-    try_design(with_seamless_borders(with_largest_quilt(largest_design(63, False, 100))))
-    try_everyday_designs()
-    try_whole_quilts()
-    try_seamless_borders()
-    try_limits()
-    try_endless_changes()
-finally:
-    server.terminate()
-    server.wait()
+    try_design(ann, largest_design(63, False, 300))
+    try_design(ann, with_seamless_borders(with_largest_quilt(largest_design(63, False, 100))))
+    try_too_many_pieces(ann)
+    try_everyday_designs(ann)
+    try_whole_quilts(ann)
+    try_seamless_borders(ann)

@@ -6,13 +6,16 @@ import time
 import urllib.error
 import urllib.request
 from contextlib import contextmanager
+from functools import partial
 
 PORTS = [int(os.environ["PORT"]), int(os.environ["PORT"]) + 1]
 LOGIN = {"name": "ann", "password": "ann sews at night"}
 
 
-def call(port, token, method, path, body=None):
+def call(port, token, method, path, body=None, key=None):
     headers = {"content-type": "application/json"}
+    if key:
+        headers["idempotency-key"] = key
     if token:
         headers["authorization"] = f"Bearer {token}"
     data = None if body is None else json.dumps(body).encode()
@@ -57,7 +60,31 @@ def sign_in(port, path, login=LOGIN):
     """Returns a function that makes calls as a new device."""
     _, body = call(port, None, "POST", path, login)
     token = json.loads(body)["token"]
-    return lambda *request: call(port, token, *request)
+    return partial(call, port, token)
+
+
+def join(name):
+    """Returns a device of a new quilter's."""
+    return sign_in(PORTS[0], "/join", {"name": name, "password": f"{name} sews at night"})
+
+
+def expect(status, device, method, path, body=None):
+    """Returns the reply's text, and prints how long it took."""
+    began = time.monotonic()
+    got, reply = device(method, path, body)
+    text = reply.decode("utf-8-sig")
+    assert got == status, (method, path, got, text[:300])
+    print(f"{method} {path[:40]}: {len(text)} characters in {time.monotonic() - began:.2f} s")
+    return text
+
+
+def save(device, design):
+    """Returns the new design's path."""
+    return f"/designs/{json.loads(expect(201, device, 'POST', '/designs', design))['id']}"
+
+
+def empty_design(name="A"):
+    return {"name": name, "blocks": 1, "fabrics": [], "pieces": []}
 
 
 def session_id(device):

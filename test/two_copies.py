@@ -3,21 +3,17 @@
 import json
 from concurrent.futures import ThreadPoolExecutor
 
-from service import LOGIN, PORTS, call, running, session_id, sign_in
-
-
-def design(name):
-    return {"name": name, "blocks": 1, "fabrics": [], "pieces": []}
+from service import LOGIN, PORTS, call, empty_design, running, session_id, sign_in
 
 
 def try_saving_at_once(devices):
     with ThreadPoolExecutor(2) as pool:
         for turn in range(20):
-            added = list(pool.map(lambda device: device("POST", "/designs", design("New")), devices))
+            added = list(pool.map(lambda device: device("POST", "/designs", empty_design("New")), devices))
             assert [status for status, _ in added] == [201, 201], added
             assert sorted(json.loads(body)["id"] for _, body in added) == [2 * turn + 1, 2 * turn + 2]
 
-            edits = [{"version": turn + 1, "design": design(f"{who} {turn}")} for who in ["laptop", "phone"]]
+            edits = [{"version": turn + 1, "design": empty_design(f"{who} {turn}")} for who in ["laptop", "phone"]]
             statuses = list(pool.map(lambda device, edit: device("PUT", "/designs/1", edit)[0], devices, edits))
             assert sorted(statuses) == [200, 409], statuses
             kept = json.loads(devices[0]("GET", "/designs/1")[1])
