@@ -41,7 +41,7 @@ pub fn Design.problem(self) -> Problem? {
   for at, each in @pieces {
     fabric = layout.fabric_named(each.fabric, @fabrics) else return :unknown_fabric(at)
     size = each.cut_size(@seam_allowance)
-    if not fabric.has_room_for(size.width, size.height) { return :too_wide(at) }
+    if not fabric.fits_some_way_round(size.width, size.height) { return :too_wide(at) }
   }
 
   whole = try @quilt
@@ -57,7 +57,7 @@ spec fn Design.has_distinct_fabrics(self) -> Bool {
 spec fn Design.can_cut(self, wanted: Piece) -> Bool {
   size = wanted.cut_size(@seam_allowance)
   any fabric in @fabrics {
-    fabric.name == wanted.fabric and fabric.has_room_for(size.width, size.height)
+    fabric.name == wanted.fabric and fabric.fits_some_way_round(size.width, size.height)
   }
 }
 

@@ -13,7 +13,8 @@ pub fn fabric_named(name: Str, fabrics: [Fabric]) -> read Fabric? {
   fabrics.first_where(fabric => fabric.name == name)
 }
 
-// Which way a cut has to lie on its fabric. With `either_way`, the layout chooses.
+// Which way a cut has to lie on its fabric. One that's `as_drawn` is never rotated, and with
+// `either_way`, the layout chooses.
 pub type Lie = either_way | as_drawn | rotated
 
 // `count` rectangles to cut. As it's drawn, `width` runs across the fabric. If they're `joined`,
@@ -33,7 +34,8 @@ pub Cut is Json {
   skip joined
 }
 
-pub fn Fabric.has_room_for(self, width: Eighths, height: Eighths) -> Bool {
+// Whether a rectangle fits across the fabric as it's drawn, or rotated if the print allows that.
+pub fn Fabric.fits_some_way_round(self, width: Eighths, height: Eighths) -> Bool {
   // There's room just when some way that it may lie is narrow enough.
   claim result == any is_rotated: Bool {
     not (@is_directional and is_rotated)
@@ -43,9 +45,10 @@ pub fn Fabric.has_room_for(self, width: Eighths, height: Eighths) -> Bool {
   width <= @usable_width or (not @is_directional and height <= @usable_width)
 }
 
-pub fn Fabric.can_yield(self, cut: Cut) -> Bool {
+// Whether a cut fits across the fabric in a way that both its `lie` and the print allow.
+pub fn Fabric.fits_as_it_must_lie(self, cut: Cut) -> Bool {
   match cut.lie {
-    :either_way => @has_room_for(cut.width, cut.height)
+    :either_way => @fits_some_way_round(cut.width, cut.height)
     :as_drawn => cut.width <= @usable_width
     :rotated => not @is_directional and cut.height <= @usable_width
   }
@@ -72,14 +75,7 @@ pub spec fn is_sound(layout: [Strip], cuts: [Cut], fabric: Fabric) -> Bool {
     }
 }
 
-// Ways to choose which rectangles to rotate. `just` has the positions of their cuts. The others are
-// rules of thumb, and none of them always wins.
-type Policy = as_drawn | long_side_across | short_side_across | best_alone | just(List<Size>)
-
-// With up to this many of the block's pieces, every choice is tried. One more doubles the work.
-const max_pieces_to_search = 8
-
-// A design's limits keep its cuts within these, and so keep every length inside an Int.
+// A design's limits keep its cuts within these.
 const max_side = 10_000
 const max_count = 100_000_000
 
@@ -87,46 +83,38 @@ pub spec fn is_within_limits(cut: Cut) -> Bool {
   Int(cut.width) <= max_side and Int(cut.height) <= max_side and cut.count <= max_count
 }
 
-// That's 500 pieces, two cuts for each of ten borders, a binding and a backing.
+// With this many cuts, each at those limits, the strips' total length still fits in an Int.
+const max_cuts = Int.max_value() / (max_side * max_count)
+
 spec fn is_bounded(cuts: [Cut]) -> Bool {
-  cuts.size <= 522 and every cut in cuts { is_within_limits(cut) }
+  cuts.size <= max_cuts and every cut in cuts { is_within_limits(cut) }
 }
 
-// A tie goes to the layout that's as drawn, or else to the earliest policy.
+// The shortest of the layouts that are tried. A tie goes to the earliest.
 pub fn lay_out(cuts: [Cut], fabric: Fabric) -> List<Strip> {
-  require every cut in cuts { fabric.can_yield(cut) }
+  require every cut in cuts { fabric.fits_as_it_must_lie(cut) }
   proved require is_bounded(cuts)
   claim never panics
   claim is_sound(result, cuts, fabric)
   claim strips.length_of(result) <= cuts.size * max_side * max_count
 
-  var best = lay_out_by(:as_drawn, cuts, fabric)
-  if fabric.is_directional { return best }
-  for policy in other_policies(cuts) {
-    other = lay_out_by(policy, cuts, fabric)
+  choices = choices_to_try(cuts, fabric)
+  var best = lay_out_with(choices[0], cuts, fabric)
+  for choice in choices[1..] {
+    other = lay_out_with(choice, cuts, fabric)
     if strips.total_length(other) < strips.total_length(best) { best = other }
   }
 
   best
 }
 
-// The rules of thumb come first, so that a layout stays as they have it unless another is shorter.
-fn other_policies(cuts: [Cut]) -> List<Policy> {
-  rules_of_thumb: List<Policy> = [:long_side_across, :short_side_across, :best_alone]
-  if cuts.count(cut => cut.lie is :either_way) > max_pieces_to_search { return rules_of_thumb }
+// For each cut, whether to rotate it. That's ignored if the cut can only lie one way, so any choice
+// gives a sound layout.
+type Choice = List<Bool>
 
-  var choices: List<List<Size>> = [[]]
-  for at, cut in cuts {
-    if cut.lie is :either_way and cut.width != cut.height {
-      choices.append(choices.map(rotated => rotated + [at]))
-    }
-  }
-
-  rules_of_thumb + choices[1..].map(rotated => Policy.just(rotated))
-}
-
-fn lay_out_by(policy: Policy, cuts: [Cut], fabric: Fabric) -> List<Strip> {
-  proved require is_bounded(cuts) and every cut in cuts { fabric.can_yield(cut) }
+fn lay_out_with(choice: Choice, cuts: [Cut], fabric: Fabric) -> List<Strip> {
+  proved require is_bounded(cuts) and every cut in cuts { fabric.fits_as_it_must_lie(cut) }
+  proved require choice.size == cuts.size
   claim never panics
   claim is_sound(result, cuts, fabric)
   claim strips.length_of(result) <= cuts.size * max_side * max_count
@@ -143,7 +131,7 @@ fn lay_out_by(policy: Policy, cuts: [Cut], fabric: Fabric) -> List<Strip> {
 
     invariant strips.end_to_end(wanted) <= at * max_side * max_count
 
-    is_rotated = should_rotate(policy, at, cut, fabric)
+    is_rotated = if can_lie_both_ways(cut, fabric) { choice[at] } else { must_rotate(cut, fabric) }
     (across, along) = if is_rotated { (cut.height, cut.width) } else { (cut.width, cut.height) }
     wanted.push(Run { cut: at, across, along, is_rotated, count: cut.count })
   }
@@ -151,17 +139,64 @@ fn lay_out_by(policy: Policy, cuts: [Cut], fabric: Fabric) -> List<Strip> {
   strips.pack(wanted, fabric.usable_width)
 }
 
-fn should_rotate(policy: Policy, at: Size, cut: Cut, fabric: Fabric) -> Bool {
-  if cut.lie is not :either_way { return cut.lie is :rotated }
-  if fabric.is_directional or cut.height > fabric.usable_width { return false }
-  if cut.width > fabric.usable_width { return true }
-  match policy {
-    :as_drawn => false
+fn can_lie_both_ways(cut: Cut, fabric: Fabric) -> Bool {
+  cut.lie is :either_way
+    and not fabric.is_directional
+    and max(cut.width, cut.height) <= fabric.usable_width
+}
+
+fn must_rotate(cut: Cut, fabric: Fabric) -> Bool {
+  cut.lie is :rotated or cut.width > fabric.usable_width
+}
+
+// With up to this many of the block's pieces, every choice is tried. One more doubles the work.
+const max_pieces_to_search = 8
+
+// The rules of thumb come first, so that a layout stays as they have it unless another is shorter.
+fn choices_to_try(cuts: [Cut], fabric: Fabric) -> List<Choice> {
+  claim result.size > 0 and every choice in result { choice.size == cuts.size }
+
+  if fabric.is_directional { return [List.filled(cuts.size, false)] }
+  by_rules = RuleOfThumb.all.map(rule => cuts.map(cut => rule.rotates(cut, fabric)))
+  if cuts.count(cut => cut.lie is :either_way) > max_pieces_to_search { return by_rules }
+
+  var others = every_choice(cuts, fabric)
+  others.retain(choice => not by_rules.has(choice))
+  by_rules + others
+}
+
+// Starts by rotating nothing. Then for each cut, every choice so far is repeated with that one
+// rotated too, unless it's a square or can't be.
+fn every_choice(cuts: [Cut], fabric: Fabric) -> List<Choice> {
+  claim every choice in result { choice.size == cuts.size }
+
+  var choices: List<Choice> = [List.filled(cuts.size, false)]
+  for at, cut in cuts {
+    invariant every choice in choices { choice.size == cuts.size }
+
+    if cut.width != cut.height and can_lie_both_ways(cut, fabric) {
+      choices.append(choices.map(choice => also_rotating(at, choice)))
+    }
+  }
+
+  choices
+}
+
+fn also_rotating(at: Size, take choice: Choice) -> Choice {
+  choice[at] = true
+  choice
+}
+
+// Which side to lay across the fabric, for a cut that can lie both ways. None of these always wins.
+type RuleOfThumb = width_across | long_side_across | short_side_across | best_alone
+
+fn RuleOfThumb.rotates(self, cut: Cut, fabric: Fabric) -> Bool {
+  can_lie_both_ways(cut, fabric) and match self {
+    :width_across => false
     :long_side_across => cut.height > cut.width
     :short_side_across => cut.height < cut.width
     :best_alone => length_alone(cut.height, cut.width, cut.count, fabric)
       < length_alone(cut.width, cut.height, cut.count, fabric)
-    :just(rotated) => rotated.has(at)
   }
 }
 

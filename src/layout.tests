@@ -29,10 +29,10 @@ test "a rule of thumb's layout is kept unless another is shorter" {
   expect laid.size == 1 and laid[0].runs.map(run => run.is_rotated) == [true, true]
 }
 
-test "a border that's wider than the fabric is cut along the bolt" {
+test "a piece that's wider than the fabric is cut along the bolt" {
   expect inches_needed([cut_of(90, 5, 4)], false) == 90
-  expect not fabric_of("red", is_directional: true).has_room_for(inch * 90, inch * 5)
-  expect not fabric_of("red").has_room_for(inch * 41, inch * 41)
+  expect not fabric_of("red", is_directional: true).fits_some_way_round(inch * 90, inch * 5)
+  expect not fabric_of("red").fits_some_way_round(inch * 41, inch * 41)
 }
 
 test "a cut that has to lie one way does, though the other is shorter" {
@@ -40,7 +40,7 @@ test "a cut that has to lie one way does, though the other is shorter" {
   turned = Cut { ..cut_of(20, 2, 4), lie: :rotated }
   expect inches_needed([each(upright, turned)], false) == 20
   one_way = fabric_of("red", is_directional: true)
-  expect one_way.can_yield(upright) and not one_way.can_yield(turned)
+  expect one_way.fits_as_it_must_lie(upright) and not one_way.fits_as_it_must_lie(turned)
 }
 
 type Small = Int where 1 <= it <= 40

@@ -22,8 +22,10 @@ pub fn from_fabric(whole: Quilt, fabric: Fabric, seam: SeamAllowance) -> List<Cu
     }
   }
 
-  claim result.size <= 22
-    and every cut in result { fabric.can_yield(cut) and layout.is_within_limits(cut) }
+  claim result.size <= 2 * whole.borders.size + 2  // The last two are a binding and a backing.
+  claim every cut in result {
+    fabric.fits_as_it_must_lie(cut) and layout.is_within_limits(cut)
+  }
 
   var cuts = List<Cut>()
   for at, border in whole.borders {
@@ -53,7 +55,9 @@ fn border_cuts(whole: Quilt, at: Size, fabric: Fabric, seam: SeamAllowance) -> L
   proved require at < whole.borders.size and whole.borders[at].fabric == fabric.name
   proved require whole.is_within_limits() and whole.has_room_in(fabric, Int(seam))
   claim are_border_cuts(result, whole, at, fabric, Int(seam))
-  claim every cut in result { fabric.can_yield(cut) and layout.is_within_limits(cut) }
+  claim every cut in result {
+    fabric.fits_as_it_must_lie(cut) and layout.is_within_limits(cut)
+  }
 
   // The joined strips have as much fabric in them as they add to the quilt.
   claim if not whole.borders[at].is_seamless {
