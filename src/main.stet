@@ -31,7 +31,7 @@ claim before tables.OfMember.writable(_, _) inside http.run_route {
   design_routes.Editor.admit returned _
 }
 
-// So that no route saves a design except by the rules in src/saved.stet.
+// So that no route saves a design except through the version check in src/saved.stet.
 claim never uses Db.write except [saved.update, saved.next_id]
 
 fn add_routes(edit router: http.Router<Text>) {

@@ -100,28 +100,46 @@ fn Group.is_valid(self) -> Bool {
   heading.to_design(@fabrics.values(), @pieces.values()).problem() is none
 }
 
-// A change is given the version that its device last saw, if it named one.
-fn keep_rules(edit group: Group, seen: Int?, change: pure fn(edit Group, Int?) fails error.Error) {
+// What a device asks for. `seen_version` is the one that it read before it made its revision.
+type Change = add(read Design) | revise(read Design, seen_version: Int) | remove
+
+// This is the version check. `update` calls it for every change, while the design is locked, so its
+// claims are about the rows as they're stored. A new kind of change has to keep them too.
+fn Group.apply_if_current(edit self, change: Change) {
   // Nothing is saved over a design except by a device that has seen its latest version.
-  claim if succeeds and (old group).heading is some(before) and group.heading is some(after) {
-    seen == before.version and after.version == before.version + 1
+  claim if succeeds and (old self).heading is some(before) and @heading is some(after) {
+    change is :revise(_, seen_version)
+      and seen_version == before.version
+      and after.version == before.version + 1
   }
 
   // A device that still has a deleted design can't bring it back.
-  claim if succeeds and (old group).heading is none and group.heading is some(after) {
-    seen is none and after.version == 1
+  claim if succeeds and (old self).heading is none and @heading is some(after) {
+    change is :add(_) and after.version == 1
   }
 
-  change(edit group, seen)
+  match change {
+    :add(plan) => {
+      if @heading is not none { panic("a new id has no design yet") }
+      self = Group.of(plan, 1)
+    }
+    :revise(plan, seen_version) => {
+      if seen_version != error.found(@heading).version {
+        fail error.conflict("this design has changed since you read it", code: "stale_version")
+      }
+
+      self = Group.of(plan, seen_version + 1)
+    }
+    :remove => {
+      if @heading is none { fail error.not_found() }
+      self = Group {}
+    }
+  }
 }
 
-fn update(
-  edit tx: Tx,
-  quilter: Owner,
-  id: Int,
-  seen: Int?,
-  change: pure fn(edit Group, Int?) fails error.Error,
-) {
+// Locks a design, changes it and saves it. A claim in src/main.stet rules out other ways to write
+// it.
+fn update(edit tx: Tx, quilter: Owner, id: Int, change: Change) {
   key = db_group.owned_tables(Designs.writable(quilter))
     .with_table(Fabrics.writable(quilter))
     .with_table(Pieces.writable(quilter))
@@ -132,7 +150,7 @@ fn update(
     Group {},
     Group.tables,
     Group.is_valid,
-    group => keep_rules(edit group, seen, change),
+    group => group.apply_if_current(change),
   )
 }
 
@@ -146,11 +164,7 @@ pub fn add(edit tx: Tx, quilter: Owner, plan: Design) -> Receipt {
   }
 
   id = next_id(edit tx, quilter)
-  update(edit tx, quilter, id, seen: none, (group, seen) => {
-    if group.heading is not none or seen is not none { panic("a new id has no design yet") }
-    group = Group.of(plan, 1)
-  })
-
+  update(edit tx, quilter, id, :add(plan))
   Receipt { id, version: 1 }
 }
 
@@ -185,25 +199,14 @@ pub fn list(edit tx: Tx, quilter: Owner, wanted: db.PageRequest) -> Page<Summary
 
 // Saves `edited.design`, unless another device has saved since `edited.version` was read.
 pub fn revise(edit tx: Tx, quilter: Owner, id: Int, edited: Versioned) -> Receipt {
-  // `keep_rules` is given the version that this device sent, and not one that was looked up for it.
-  claim before keep_rules(_, seen, _) { seen == edited.version }
+  // The check is given the version that this device sent, and not one that was looked up for it.
+  claim before Group.apply_if_current(_, change) {
+    change is :revise(_, seen_version) and seen_version == edited.version
+  }
 
   edited.design.check("design.")
-  update(edit tx, quilter, id, seen: edited.version, (group, seen) => {
-    version = error.found(group.heading).version
-    if seen != version {
-      fail error.conflict("this design has changed since you read it", code: "stale_version")
-    }
-
-    group = Group.of(edited.design, version + 1)
-  })
-
+  update(edit tx, quilter, id, :revise(edited.design, seen_version: edited.version))
   Receipt { id, version: edited.version + 1 }
 }
 
-pub fn remove(edit tx: Tx, quilter: Owner, id: Int) {
-  update(edit tx, quilter, id, seen: none, (group, _) => {
-    if group.heading is none { fail error.not_found() }
-    group = Group {}
-  })
-}
+pub fn remove(edit tx: Tx, quilter: Owner, id: Int) { update(edit tx, quilter, id, :remove) }
