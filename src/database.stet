@@ -1,5 +1,4 @@
-// The tables, which every statement in the program is checked against, and the health check.
-import tasks
+// The tables, which every statement in the program is checked against.
 import server/db
 import server/db_group
 import server/idempotency_sql
@@ -79,10 +78,4 @@ pub Migrations is db.Schema {
     // say to buy too little.
     db.step("allow_seamless_borders", "select 1 as seamless_borders").block_rollback(),
   ]
-}
-
-// A health check has five seconds, and may first have to wait for one that's already under way.
-pub fn is_reachable() -> Bool {
-  _ = tasks.limit_waits(2s, () => db.one<Int>("select 1")) catch _ { return false }
-  true
 }

@@ -14,6 +14,7 @@ import server/tables
 import ./accounts
 import ./database
 import ./design_routes
+import ./health
 import ./saved
 
 // Only the library's sign-in can make a `SignedIn`, and it gives a handler just its own caller's.
@@ -37,7 +38,7 @@ claim never uses Db.write except [saved.update, saved.next_id]
 fn add_routes(edit router: http.Router<Text>) {
   accounts.add_routes(edit router)
   design_routes.add_routes(edit router)
-  router.health("/healthz", database.is_reachable)
+  router.health("/healthz", health.can_reach_database)
 }
 
 // HOSTS lists the names that the server answers to, and DATABASE_URL names the database.
