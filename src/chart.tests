@@ -90,12 +90,12 @@ test "a spreadsheet won't run a name as a formula" {
 
 // The rows for a quilt whose block has no pieces.
 fn quilt_rows(
-  whole: Quilt,
+  quilt: Quilt,
   is_directional: Bool = false,
   usable_width: Length = inch * 40,
 ) -> List<Text> {
   fabrics = [fabric_of("red", is_directional, usable_width)]
-  rows_of(Design { name: "Whole", blocks: 1, fabrics, pieces: [], quilt: whole })[1..]
+  rows_of(Design { name: "Quilt", blocks: 1, fabrics, pieces: [], quilt })[1..]
 }
 
 test "a binding takes just enough strips, and a one-way print's is cut the same way" {

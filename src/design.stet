@@ -23,7 +23,7 @@ pub data Design is Json {
 pub type Problem =
   | repeated_fabric(Size)
   | unknown_fabric(Size)
-  | too_wide(Size)
+  | piece_too_wide(Size)
   | in_quilt(quilt.Problem)
 
 pub fn Design.problem(self) -> Problem? {
@@ -32,7 +32,7 @@ pub fn Design.problem(self) -> Problem? {
   claim (result is none)
     == (@has_distinct_fabrics()
       and (every each in @pieces { @can_cut(each) })
-      and if @quilt is some(whole) { whole.can_be_made(@fabrics, Int(@seam_allowance)) })
+      and if @quilt is some(quilt) { quilt.can_be_made(@fabrics, Int(@seam_allowance)) })
 
   for at, fabric in @fabrics {
     if @fabrics[..at].any(earlier => earlier.name == fabric.name) { return :repeated_fabric(at) }
@@ -41,11 +41,11 @@ pub fn Design.problem(self) -> Problem? {
   for at, each in @pieces {
     fabric = layout.fabric_named(each.fabric, @fabrics) else return :unknown_fabric(at)
     size = each.cut_size(@seam_allowance)
-    if not fabric.fits_some_way_round(size.width, size.height) { return :too_wide(at) }
+    if not fabric.fits_some_way_round(size.width, size.height) { return :piece_too_wide(at) }
   }
 
-  whole = try @quilt
-  :in_quilt(try whole.problem(@fabrics, @seam_allowance))
+  quilt = try @quilt
+  :in_quilt(try quilt.problem(@fabrics, @seam_allowance))
 }
 
 spec fn Design.has_distinct_fabrics(self) -> Bool {
@@ -72,7 +72,7 @@ pub fn Design.check(self, path: Str = "") {
       error.bad_request("two fabrics have this name", code: "repeated_fabric"),
     )
     :unknown_fabric(at) => ("pieces[{at}].fabric", unknown_fabric())
-    :too_wide(at) => (
+    :piece_too_wide(at) => (
       "pieces[{at}].width",
       error.bad_request(
         "with its seam allowances, this piece is wider than its fabric",

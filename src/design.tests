@@ -15,7 +15,7 @@ test "each piece names exactly one fabric" {
 
 test "a piece has to fit with its seam allowances, and can't rotate to fit a one-way print" {
   pieces = [red_rail(inch * 39 + inch / 2), red_rail(inch * 39 + inch * 5 / 8)]
-  expect problem_of([fabric_of("red", is_directional: true)], pieces) == :too_wide(1)
+  expect problem_of([fabric_of("red", is_directional: true)], pieces) == :piece_too_wide(1)
   expect problem_of([fabric_of("red")], pieces) is none
 }
 

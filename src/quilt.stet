@@ -110,12 +110,12 @@ fn Quilt.border_problem(self, at: Size, fabric: Fabric, seam: SeamAllowance) -> 
   proved require at < @borders.size
 
   border = @borders[at]
-  is_too_wide = border.width + seam * 2 > fabric.usable_width
+  is_wider_than_fabric = border.width + seam * 2 > fabric.usable_width
   match border.joins_in(fabric) {
     :all_four | :top_and_bottom if not has_room_to_join(fabric, loss: seam * 2) =>
       :no_room_to_join(:border(at))
-    :top_and_bottom if is_too_wide => :no_room_for_one_way_sides(at)
-    :seamless if is_too_wide => :no_room_for_seamless_width(at)
+    :top_and_bottom if is_wider_than_fabric => :no_room_for_one_way_sides(at)
+    :seamless if is_wider_than_fabric => :no_room_for_seamless_width(at)
 
     // A top and a bottom can't be rotated to lie along a one-way print, so they have to fit across.
     :seamless

@@ -1,11 +1,11 @@
 import ./samples { bordered, bound, fabric_of, seamless }
 
 fn problem_of(
-  whole: Quilt,
+  quilt: Quilt,
   usable_width: Length = inch * 40,
   is_directional: Bool = false,
 ) -> Problem? {
-  whole.problem([fabric_of("red", is_directional, usable_width)], seam: inch / 4)
+  quilt.problem([fabric_of("red", is_directional, usable_width)], seam: inch / 4)
 }
 
 test "a binding's fabric has to be listed, and wider than its strips" {

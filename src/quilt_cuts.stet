@@ -11,60 +11,60 @@ import ./strips { Side }
 // This is for turning the corners, and for joining the two ends.
 const extra_binding = inch * 10
 
-pub fn from_fabric(whole: Quilt, fabric: Fabric, seam: SeamAllowance) -> List<Cut> {
-  proved require whole.is_within_limits() and whole.has_room_in(fabric, Int(seam))
+pub fn from_fabric(quilt: Quilt, fabric: Fabric, seam: SeamAllowance) -> List<Cut> {
+  proved require quilt.is_within_limits() and quilt.has_room_in(fabric, Int(seam))
   claim never panics
   claim terminates
-  claim are_cuts_of(result, whole, fabric, Int(seam))
-  claim every at, border in whole.borders {
+  claim are_cuts_of(result, quilt, fabric, Int(seam))
+  claim every at, border in quilt.borders {
     if border.is_seamless and border.fabric == fabric.name {
-      goes_round_without_seams(result, whole, at, Int(seam))
+      goes_round_without_seams(result, quilt, at, Int(seam))
     }
   }
 
-  claim result.size <= 2 * whole.borders.size + 2  // The last two are a binding and a backing.
+  claim result.size <= 2 * quilt.borders.size + 2  // The last two are a binding and a backing.
   claim every cut in result {
     fabric.fits_as_it_must_lie(cut) and layout.is_within_limits(cut)
   }
 
   var cuts = List<Cut>()
-  for at, border in whole.borders {
-    invariant are_cuts_of_borders(cuts, whole, at, fabric, Int(seam)) and cuts.size <= 2 * at
-    invariant every i, done in whole.borders[..at] {
+  for at, border in quilt.borders {
+    invariant are_cuts_of_borders(cuts, quilt, at, fabric, Int(seam)) and cuts.size <= 2 * at
+    invariant every i, done in quilt.borders[..at] {
       if done.is_seamless and done.fabric == fabric.name {
-        goes_round_without_seams(cuts, whole, i, Int(seam))
+        goes_round_without_seams(cuts, quilt, i, Int(seam))
       }
     }
 
-    if border.fabric == fabric.name { cuts.append(border_cuts(whole, at, fabric, seam)) }
+    if border.fabric == fabric.name { cuts.append(border_cuts(quilt, at, fabric, seam)) }
   }
 
-  if whole.binding is some(binding) and binding.fabric == fabric.name {
-    cuts.push(binding_cut(whole.finished_size(), binding.strip_width, fabric))
+  if quilt.binding is some(binding) and binding.fabric == fabric.name {
+    cuts.push(binding_cut(quilt.finished_size(), binding.strip_width, fabric))
   }
 
-  if whole.backing is some(backing) and backing.fabric == fabric.name {
-    cuts.push(backing_cut(whole.finished_size(), backing.overhang, fabric, seam))
+  if quilt.backing is some(backing) and backing.fabric == fabric.name {
+    cuts.push(backing_cut(quilt.finished_size(), backing.overhang, fabric, seam))
   }
 
   cuts
 }
 
 // The sides go on first, and the top and bottom then span them too.
-fn border_cuts(whole: Quilt, at: Size, fabric: Fabric, seam: SeamAllowance) -> List<Cut> {
-  proved require at < whole.borders.size and whole.borders[at].fabric == fabric.name
-  proved require whole.is_within_limits() and whole.has_room_in(fabric, Int(seam))
-  claim are_border_cuts(result, whole, at, fabric, Int(seam))
+fn border_cuts(quilt: Quilt, at: Size, fabric: Fabric, seam: SeamAllowance) -> List<Cut> {
+  proved require at < quilt.borders.size and quilt.borders[at].fabric == fabric.name
+  proved require quilt.is_within_limits() and quilt.has_room_in(fabric, Int(seam))
+  claim are_border_cuts(result, quilt, at, fabric, Int(seam))
   claim every cut in result {
     fabric.fits_as_it_must_lie(cut) and layout.is_within_limits(cut)
   }
 
   // The joined strips have as much fabric in them as they add to the quilt.
-  claim if not whole.borders[at].is_seamless {
-    area_of(result[0]) >= area_to_join(whole, at, fabric)
+  claim if not quilt.borders[at].is_seamless {
+    area_of(result[0]) >= area_to_join(quilt, at, fabric)
   }
 
-  (border, inside) = (whole.borders[at], whole.size_with(at))
+  (border, inside) = (quilt.borders[at], quilt.size_with(at))
   width = border.width + seam * 2
   (sides, top) = (inside.height + seam * 2, inside.width + border.width * 2 + seam * 2)
   label = "border {at + 1}"

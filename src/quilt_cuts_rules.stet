@@ -3,17 +3,17 @@ part of quilt_cuts
 
 // Whether these are just the cuts that come from this fabric: those of its borders, from the
 // innermost, and then any binding's and any backing's.
-pub spec fn are_cuts_of(cuts: [Cut], whole: Quilt, fabric: Fabric, seam: Int) -> Bool {
-  (width, height) = (whole.width_with(whole.borders.size), whole.height_with(whole.borders.size))
-  bindings = if whole.binding is some(binding) and binding.fabric == fabric.name { 1 } else { 0 }
-  backings = if whole.backing is some(backing) and backing.fabric == fabric.name { 1 } else { 0 }
+pub spec fn are_cuts_of(cuts: [Cut], quilt: Quilt, fabric: Fabric, seam: Int) -> Bool {
+  (width, height) = (quilt.width_with(quilt.borders.size), quilt.height_with(quilt.borders.size))
+  bindings = if quilt.binding is some(binding) and binding.fabric == fabric.name { 1 } else { 0 }
+  backings = if quilt.backing is some(backing) and backing.fabric == fabric.name { 1 } else { 0 }
   end = cuts.size - bindings - backings
   end >= 0
-    and are_cuts_of_borders(cuts[..end], whole, whole.borders.size, fabric, seam)
-    and (if bindings == 1 and whole.binding is some(binding) {
+    and are_cuts_of_borders(cuts[..end], quilt, quilt.borders.size, fabric, seam)
+    and (if bindings == 1 and quilt.binding is some(binding) {
       is_binding(cuts[end], width, height, Int(binding.strip_width), fabric)
     })
-    and if backings == 1 and whole.backing is some(backing) {
+    and if backings == 1 and quilt.backing is some(backing) {
       margins = 2 * (Int(backing.overhang) + seam)
       makes_backing(cuts[cuts.size - 1], width + margins, height + margins, fabric, seam)
     }
@@ -22,7 +22,7 @@ pub spec fn are_cuts_of(cuts: [Cut], whole: Quilt, fabric: Fabric, seam: Int) ->
 // The same, for just the first few borders.
 spec fn are_cuts_of_borders(
   cuts: [Cut],
-  whole: Quilt,
+  quilt: Quilt,
   border_count: Int,
   fabric: Fabric,
   seam: Int,
@@ -30,17 +30,17 @@ spec fn are_cuts_of_borders(
   decreases max(border_count, 0)
 
   at = border_count - 1
-  border = whole.borders.get(at) else return cuts.size == 0
-  if border.fabric != fabric.name { return are_cuts_of_borders(cuts, whole, at, fabric, seam) }
+  border = quilt.borders.get(at) else return cuts.size == 0
+  if border.fabric != fabric.name { return are_cuts_of_borders(cuts, quilt, at, fabric, seam) }
   start = cuts.size - if border.is_seamless or fabric.is_directional { 2 } else { 1 }
   start >= 0
-    and are_cuts_of_borders(cuts[..start], whole, at, fabric, seam)
-    and are_border_cuts(cuts[start..], whole, at, fabric, seam)
+    and are_cuts_of_borders(cuts[..start], quilt, at, fabric, seam)
+    and are_border_cuts(cuts[start..], quilt, at, fabric, seam)
 }
 
-spec fn are_border_cuts(cuts: [Cut], whole: Quilt, at: Int, fabric: Fabric, seam: Int) -> Bool {
-  border = whole.borders.get(at) else return false
-  (width, height, border_width) = (whole.width_with(at), whole.height_with(at), Int(border.width))
+spec fn are_border_cuts(cuts: [Cut], quilt: Quilt, at: Int, fabric: Fabric, seam: Int) -> Bool {
+  border = quilt.borders.get(at) else return false
+  (width, height, border_width) = (quilt.width_with(at), quilt.height_with(at), Int(border.width))
   label = "border " + decimal(at + 1)
   if border.is_seamless {
     cuts.size == 2
@@ -75,12 +75,12 @@ spec fn is_binding(cut: Cut, width: Int, height: Int, strip_width: Int, fabric: 
     and joins_to(cut.count, cut.width, 2 * (width + height) + 10 * 8, strip_width, fabric)
 }
 
-// Whether there are whole lengths to fill the gap between the quilt without the border at `at` and
-// the quilt with it, once their seams are sewn.
-spec fn goes_round_without_seams(cuts: [Cut], whole: Quilt, at: Int, seam: Int) -> Bool {
-  gap = whole.rim(at + 1) - whole.rim(at)
-  (any cut in cuts { is_unjoined_pair(cut, gap, whole.height_with(at), seam) })
-    and any cut in cuts { is_unjoined_pair(cut, whole.width_with(at + 1), gap, seam) }
+// Whether there are unjoined lengths to fill the gap between the quilt without the border at `at`
+// and the quilt with it, once their seams are sewn.
+spec fn goes_round_without_seams(cuts: [Cut], quilt: Quilt, at: Int, seam: Int) -> Bool {
+  gap = quilt.rim(at + 1) - quilt.rim(at)
+  (any cut in cuts { is_unjoined_pair(cut, gap, quilt.height_with(at), seam) })
+    and any cut in cuts { is_unjoined_pair(cut, quilt.width_with(at + 1), gap, seam) }
 }
 
 spec fn is_unjoined_pair(cut: Cut, width: Int, height: Int, seam: Int) -> Bool {
@@ -142,9 +142,9 @@ spec fn makes_backing(cut: Cut, width: Int, height: Int, fabric: Fabric, seam: I
 spec fn area_of(cut: Cut) -> Int { cut.count * Int(cut.width) * Int(cut.height) }
 
 // The area that the border at `at` adds to the quilt, less any sides that are cut in one piece.
-spec fn area_to_join(whole: Quilt, at: Int, fabric: Fabric) -> Int {
-  border = whole.borders.get(at) else return 0
-  (width, height, border_width) = (whole.width_with(at), whole.height_with(at), Int(border.width))
+spec fn area_to_join(quilt: Quilt, at: Int, fabric: Fabric) -> Int {
+  border = quilt.borders.get(at) else return 0
+  (width, height, border_width) = (quilt.width_with(at), quilt.height_with(at), Int(border.width))
   added = 2 * border_width * (width + height + 2 * border_width)
   added - if fabric.is_directional { 2 * border_width * height } else { 0 }
 }

@@ -34,9 +34,9 @@ pub fn for_design(plan: Design, increment: Increment) -> Quote {
   claim result.increment == increment and result.fabrics.size == plan.fabrics.size
   claim match plan.quilt {
     none => result.quilt is none
-    some(whole) => result.quilt is some(size)
-      and Int(size.width) == whole.width_with(whole.borders.size)
-      and Int(size.height) == whole.height_with(whole.borders.size)
+    some(quilt) => result.quilt is some(size)
+      and Int(size.width) == quilt.width_with(quilt.borders.size)
+      and Int(size.height) == quilt.height_with(quilt.borders.size)
   }
 
   claim every at, quoted in result.fabrics {
@@ -50,7 +50,7 @@ pub fn for_design(plan: Design, increment: Increment) -> Quote {
 
   Quote {
     increment,
-    quilt: plan.quilt.map(whole => whole.finished_size()),
+    quilt: plan.quilt.map(quilt => quilt.finished_size()),
     fabrics: plan.fabrics.map(fabric => for_fabric(plan, fabric, increment)),
   }
 }
@@ -69,8 +69,8 @@ fn for_fabric(plan: Design, fabric: Fabric, increment: Increment) -> FabricQuote
   claim layout.is_sound(result.strips, result.cuts, fabric) and buys_just_enough(result, increment)
 
   var cuts = block_cuts(plan, fabric)
-  if plan.quilt is some(whole) {
-    cuts.append(quilt_cuts.from_fabric(whole, fabric, plan.seam_allowance))
+  if plan.quilt is some(quilt) {
+    cuts.append(quilt_cuts.from_fabric(quilt, fabric, plan.seam_allowance))
   }
 
   laid = layout.lay_out(cuts, fabric)
@@ -88,11 +88,11 @@ fn for_fabric(plan: Design, fabric: Fabric, increment: Increment) -> FabricQuote
 
 // Whether the cuts are those of the block's pieces, and then those of any quilt.
 spec fn are_cuts_of(cuts: [Cut], plan: Design, fabric: Fabric) -> Bool {
-  whole = plan.quilt else return are_block_cuts(cuts, plan, fabric)
+  quilt = plan.quilt else return are_block_cuts(cuts, plan, fabric)
   count = plan.pieces.filter(each => each.fabric == fabric.name).size
   count <= cuts.size
     and are_block_cuts(cuts[..count], plan, fabric)
-    and quilt_cuts.are_cuts_of(cuts[count..], whole, fabric, Int(plan.seam_allowance))
+    and quilt_cuts.are_cuts_of(cuts[count..], quilt, fabric, Int(plan.seam_allowance))
 }
 
 // Whether there's one cut for each piece that uses this fabric, in the design's order, with that

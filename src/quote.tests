@@ -91,7 +91,7 @@ test "any quilt that can be saved is quoted enough to cover its borders, its edg
   strip_width: Narrow?,
   overhang: Overhang,
 ) {
-  whole = Quilt {
+  quilt = Quilt {
     width,
     height,
     borders: border_choices.first_items(10)
@@ -100,14 +100,7 @@ test "any quilt that can be saved is quoted enough to cover its borders, its edg
     backing: Backing { fabric: fabric.name, overhang },
   }
 
-  plan = Design {
-    name: "Any",
-    blocks: 1,
-    seam_allowance,
-    fabrics: [fabric],
-    pieces: [],
-    quilt: whole,
-  }
+  plan = Design { name: "Any", blocks: 1, seam_allowance, fabrics: [fabric], pieces: [], quilt }
 
   if plan.problem() is not none { return }
 

@@ -71,7 +71,7 @@ fn Group.of(plan: Design, version: Int) -> Group {
       name: plan.name,
       blocks: plan.blocks,
       seam_allowance: plan.seam_allowance,
-      quilt: plan.quilt.map(whole => json.AsText(whole)),
+      quilt: plan.quilt.map(quilt => json.AsText(quilt)),
     },
     fabrics: by_position(plan.fabrics),
     pieces: by_position(plan.pieces),

@@ -41,9 +41,9 @@ test "a cutting chart downloads for one fabric, or for them all" {
   with_server(() => {
     ann = join("ann")
     path = "{save(ann, star())}/chart.csv"
-    whole = ann.get(path)
-    expect whole.header("content-type") == "text/csv; charset=utf-8"
-    expect whole.contains("goose") and whole.contains("center")
+    of_all = ann.get(path)
+    expect of_all.header("content-type") == "text/csv; charset=utf-8"
+    expect of_all.contains("goose") and of_all.contains("center")
 
     // The stripe's 42 centers take 7 strips of 6 1/2 inches, and its 336 points 34 of 3 7/8.
     stripe = ann.get("{path}?fabric=red%2Fwhite+stripe&increment=1/2")
@@ -210,11 +210,11 @@ test "a Friendship Star is quoted with its whole quilt, and as before once that'
     expect of_each_fabric(first, "yards") == ["1 5/8", "1 3/4", "0"]
     expect not first.body.contains("quilt")
 
-    whole = """
+    quilt = """
       \{"width":60,"height":72,"borders":[\{"fabric":"gold","width":2},\{"fabric":"stripe","width":5}],
       "binding":\{"fabric":"gold"},"backing":\{"fabric":"cream"}}
       """
-    expect ann.put(path, revision(1, with_field(friendship_star, "quilt", whole))).status() == 200
+    expect ann.put(path, revision(1, with_field(friendship_star, "quilt", quilt))).status() == 200
     expect ann.get(path).json_at("design.quilt")
       == """
         \{"width":"60","height":"72","borders":[\{"fabric":"gold","width":"2","is_seamless":false},
