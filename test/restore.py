@@ -1,13 +1,11 @@
 #!/usr/bin/env python3
 """Backs up and restores the database with the very commands that README.md gives."""
 import os
-import re
 import subprocess
-from pathlib import Path
 
+from readme import section
 from service import LOGIN, PORTS, call, running, session_id, sign_in
 
-README = (Path(__file__).resolve().parent.parent / "README.md").read_text()
 DESIGN = {
     "name": "Rails",
     "blocks": 9,
@@ -19,9 +17,8 @@ DESIGN = {
 
 def follow(heading):
     """Runs the commands under one of README.md's headings."""
-    section = re.search(rf"^#+ {heading}\n(.*?)^#", README, re.MULTILINE | re.DOTALL)
-    assert section, f"README.md has no steps for {heading.lower()}"
-    commands = [line for line in section[1].splitlines() if line.startswith("    ")]
+    commands = [line for line in section(heading).splitlines() if line.startswith("    ")]
+    assert commands, f"README.md has no steps for {heading.lower()}"
     subprocess.run(["sh", "-e", "-c", "\n".join(commands)], check=True)
 
 
